@@ -1,0 +1,99 @@
+// Points in the plane, and the two constructions that the whole linkage is built from.
+
+// Two bars that share a joint stay at least 5° away from lying in line. This is the sine of that.
+const least_bend = 0.087
+
+// Their other ends stay this far apart, since the joint would whirl round as those passed close by.
+const closest_ends = 20.0
+
+// A position or a displacement in millimeters, with x toward the snout and y downward.
+pub data Point { x: F64 = 0.0, y: F64 = 0.0 }
+pub Point is vector
+
+pub fn Point.length(self) -> F64 { (@x * @x + @y * @y).sqrt() }
+
+// The direction in degrees, clockwise from straight ahead.
+pub fn Point.heading(self) -> F64 { @y.atan2(@x).to_degrees() }
+
+// The proofs about rounding need some bound on coordinates. This one is well outside the tank.
+pub fn Point.is_nearby(self) -> Bool { @x.abs() <= 2000.0 and @y.abs() <= 2000.0 }
+
+pub fn distance(a: Point, b: Point) -> F64 { (b - a).length() }
+
+pub fn distance_squared(a: Point, b: Point) -> F64 {
+  (b.x - a.x) * (b.x - a.x) + (b.y - a.y) * (b.y - a.y)
+}
+
+// Whether the points are this far apart. For a length of 40 mm or more, the slack that's left for
+// rounding is about a ten-thousandth of a millimeter.
+pub fn are_apart_by(a: Point, b: Point, length: F64) -> Bool {
+  (distance_squared(a, b) - length * length).abs() <= 0.01
+}
+
+// This is positive if `point` is on the right of someone who walks from `a` to `b`, and negative
+// for its mirror image.
+pub fn sidedness(a: Point, b: Point, point: Point) -> F64 {
+  (b.x - a.x) * (point.y - a.y) - (b.y - a.y) * (point.x - a.x)
+}
+
+// The far end of a bar that leaves `start` on a heading in degrees.
+pub fn extend(start: Point, heading: F64, length: F64) -> Point {
+  require start.is_nearby(), 40.0 <= length <= 500.0
+  claim are_apart_by(start, result, length)
+
+  step(start, heading.to_radians().cos(), heading.to_radians().sin(), length)
+}
+
+// This scales the cosine and the sine itself, so that no proof rests on how exact they are.
+fn step(start: Point, cosine: F64, sine: F64, length: F64) -> Point {
+  require start.is_nearby(), 40.0 <= length <= 500.0
+  claim are_apart_by(start, result, length)
+
+  if not (cosine.abs() <= 2.0 and sine.abs() <= 2.0) { panic("a heading isn't a number") }
+  size = (cosine * cosine + sine * sine).sqrt()
+  if size < 0.5 { panic("a heading has no direction") }
+  Point { x: start.x + cosine / size * length, y: start.y + sine / size * length }
+}
+
+// Where a bar from `a` meets a bar from `b`. There are two such places, each the other's mirror
+// image, and this is always the one on the right of the line from `a` to `b`. It's none if the bars
+// don't reach each other, or lie so nearly in line that a real joint could slip through.
+pub fn meet(a: Point, a_length: F64, b: Point, b_length: F64) -> Point? {
+  require a.is_nearby(), b.is_nearby(), 40.0 <= a_length <= 500.0, 40.0 <= b_length <= 500.0
+  claim if result is some(joint) {
+    are_apart_by(a, joint, a_length) and are_apart_by(b, joint, b_length)
+  }
+
+  claim if result is some(joint) { sidedness(a, b, joint) > 0.0 }
+
+  (dx, dy) = (b.x - a.x, b.y - a.y)
+  span = dx * dx + dy * dy
+  if not (closest_ends * closest_ends <= span <= 1e6) { return none }
+
+  // Both `along` and `aside` are fractions of the distance from `a` to `b`.
+  along = (a_length * a_length - b_length * b_length + span) / (2.0 * span)
+  aside_squared = a_length * a_length / span - along * along
+  if aside_squared < 1e-5 { return none }
+  aside = aside_squared.sqrt()
+  if aside * span < least_bend * a_length * b_length { return none }
+
+  offset = Point { x: along * dx - aside * dy, y: along * dy + aside * dx }
+  proof law_of_cosines(a, a_length, b, b_length, offset)
+  Point { x: a.x + offset.x, y: a.y + offset.y }
+}
+
+// What an offset from `a` has to be like for the joint to land in the right place, after rounding.
+proof fn law_of_cosines(a: Point, a_length: F64, b: Point, b_length: F64, offset: Point) {
+  spec forward = offset.x * (b.x - a.x) + offset.y * (b.y - a.y)
+  spec wanted = a_length * a_length - b_length * b_length + distance_squared(a, b)
+  spec joint = Point { x: a.x + offset.x, y: a.y + offset.y }
+
+  require a.is_nearby(), b.is_nearby(), 40.0 <= a_length <= 500.0, 40.0 <= b_length <= 500.0
+  require offset.x.abs() <= 1e6, offset.y.abs() <= 1e6
+  require (offset.x * offset.x + offset.y * offset.y - a_length * a_length).abs() <= 0.004
+  require (2.0 * forward - wanted).abs() <= 0.004
+  require (b.x - a.x) * offset.y - (b.y - a.y) * offset.x >= 0.1
+
+  claim are_apart_by(a, joint, a_length) and are_apart_by(b, joint, b_length)
+  claim sidedness(a, b, joint) > 0.0
+}
