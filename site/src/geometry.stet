@@ -15,6 +15,9 @@ pub fn Point.length(self) -> F64 { (@x * @x + @y * @y).sqrt() }
 // The direction in degrees, clockwise from straight ahead.
 pub fn Point.heading(self) -> F64 { @y.atan2(@x).to_degrees() }
 
+// How far to turn clockwise from one heading to another, from -180 to 180 degrees.
+pub fn turn(from: F64, to: F64) -> F64 { (to - from + 180.0).floor_mod(360.0) - 180.0 }
+
 // The proofs about rounding need some bound on coordinates. This one is well outside the tank.
 pub fn Point.is_nearby(self) -> Bool { @x.abs() <= 2000.0 and @y.abs() <= 2000.0 }
 

@@ -1,0 +1,100 @@
+// Where every pin is, for one angle of the swing arm.
+import ./design { Bar, Design, Pin }
+import ./geometry { Point, are_apart_by, distance, extend, meet, sidedness }
+
+pub const tank_width = 1200.0
+pub const tank_height = 720.0
+const glass = 15.0
+
+// The swing arm turns in quarter degrees, from its back stop at notch 0 to its front stop.
+pub const last_notch = 440
+pub type Notch = Int where 0 <= it <= last_notch
+const back_stop_heading = 142.0
+
+// `stretched` and `cramped` are about two bars that share a joint, whose other ends are too far
+// apart or too close together.
+pub type Fault = stretched | cramped | mirrored | hits_glass | crosses_jaws | folds_back
+
+// Why a design can't be assembled, and at which notch it first goes wrong.
+pub data Refusal { bar: Bar, fault: Fault, notch: Notch }
+
+// Only `solve` can make one of these. The pins are in the order of their tables.
+pub type Pose { pivots: [Point; 5], joints: [Point; 5] }
+
+pub type Fit = fits(Pose) | jams(Refusal)
+
+pub fn Pose.at(self, pin: Pin) -> Point {
+  match pin {
+    :pivot(pivot) => @pivots[Int(pivot)]
+    :joint(joint) => @joints[Int(joint)]
+  }
+}
+
+pub fn Pose.pivot(self, pivot: design.Pivot) -> Point { @at(:pivot(pivot)) }
+pub fn Pose.joint(self, joint: design.Joint) -> Point { @at(:joint(joint)) }
+
+// The angle between the jaws in degrees, which is negative if they have crossed.
+pub fn Pose.gape(self) -> F64 {
+  upper = (@joint(:upper_tip) - @joint(:hinge)).heading()
+  lower = (@joint(:lower_tip) - @joint(:hinge)).heading()
+  geometry.turn(upper, lower)
+}
+
+// Every pivot is where the design puts it, and every bar is as long as the design says.
+pub spec fn is_true_to(pose: Pose, plan: Design) -> Bool {
+  (every pivot: design.Pivot { identical(pose.pivot(pivot), plan.place(pivot)) })
+    and (every bar: Bar {
+      are_apart_by(pose.at(bar.from), pose.at(bar.to), plan.length(bar))
+    })
+}
+
+// The knuckle and the heel are the two joints that have a mirror position. Each is on its own side
+// of the line from the hinge to its pivot.
+pub spec fn is_unmirrored(pose: Pose) -> Bool {
+  sidedness(pose.joint(:hinge), pose.pivot(:snout), pose.joint(:knuckle)) > 0.0
+    and sidedness(pose.joint(:hinge), pose.pivot(:throat), pose.joint(:heel)) > 0.0
+}
+
+// A pose is worked out afresh from the design, and never from the last pose, so nothing can drift.
+pub fn solve(plan: Design, notch: Notch) -> Fit {
+  claim if result is :fits(pose) { is_true_to(pose, plan) and is_unmirrored(pose) }
+
+  hinge = extend(plan.place(:ear), back_stop_heading - F64(notch) / 4.0, plan.length(:swing_arm))
+  if not is_in_tank(hinge) { return hits_glass(:swing_arm, notch) }
+
+  knuckle = meet(hinge, plan.length(:cheek), plan.place(:snout), plan.length(:hanger))
+    else return misfit(plan, :hanger, :cheek, distance(hinge, plan.place(:snout)), notch)
+  if not is_in_tank(knuckle) { return hits_glass(:cheek, notch) }
+
+  heel = meet(hinge, plan.length(:lever), plan.place(:throat), plan.length(:strut))
+    else return misfit(plan, :strut, :lever, distance(hinge, plan.place(:throat)), notch)
+  if not is_in_tank(heel) { return hits_glass(:lever, notch) }
+
+  upper_heading = (knuckle - hinge).heading() + F64(plan.upper_bend)
+  upper_tip = extend(knuckle, upper_heading, plan.length(:upper_jaw))
+  if not is_in_tank(upper_tip) { return hits_glass(:upper_jaw, notch) }
+
+  lower_heading = (hinge - heel).heading() + F64(plan.lower_bend)
+  lower_tip = extend(hinge, lower_heading, plan.length(:lower_jaw))
+  if not is_in_tank(lower_tip) { return hits_glass(:lower_jaw, notch) }
+
+  :fits(Pose { pivots: places(plan), joints: [hinge, knuckle, upper_tip, heel, lower_tip] })
+}
+
+fn places(plan: Design) -> [Point; 5] {
+  [
+    plan.place(:ear), plan.place(:snout), plan.place(:throat), plan.place(:sling_peg),
+    plan.place(:return_peg),
+  ]
+}
+
+fn is_in_tank(point: Point) -> Bool {
+  glass <= point.x <= tank_width - glass and glass <= point.y <= tank_height - glass
+}
+
+fn hits_glass(bar: Bar, notch: Notch) -> Fit { :jams(Refusal { bar, fault: :hits_glass, notch }) }
+
+fn misfit(plan: Design, bar: Bar, partner: Bar, gap: F64, notch: Notch) -> Fit {
+  is_stretched = gap > max(plan.length(bar), plan.length(partner))
+  :jams(Refusal { bar, fault: if is_stretched { :stretched } else { :cramped }, notch })
+}

@@ -1,0 +1,34 @@
+// Designs for the other tests to use.
+import ./design { Bar, Design, Length, Pivot, Spot, goblin }
+
+pub type Nudge = Int where -60 <= it <= 60
+
+// Most designs that are wholly random can't be assembled, so the tests stray from the goblin shark.
+pub type Tweak = resize(Bar, Nudge) | shift(Pivot, Nudge, Nudge)
+
+pub fn tweaked(tweaks: [Tweak]) -> Design {
+  var plan = goblin
+  for tweak in tweaks {
+    match tweak {
+      :resize(bar, more) => plan.bars[Int(bar)] = (plan.bars[Int(bar)] + more).clamp(40, 420)
+      :shift(pivot, dx, dy) => {
+        edit spot = plan.pivots[Int(pivot)]
+        spot = Spot { x: (spot.x + dx).clamp(160, 1060), y: (spot.y + dy).clamp(120, 560) }
+      }
+    }
+  }
+
+  plan
+}
+
+pub fn with_bar(bar: Bar, length: Length) -> Design {
+  var plan = goblin
+  plan.bars[Int(bar)] = length
+  plan
+}
+
+pub fn with_pivot(pivot: Pivot, x: design.Across, y: design.Down) -> Design {
+  var plan = goblin
+  plan.pivots[Int(pivot)] = Spot { x, y }
+  plan
+}
