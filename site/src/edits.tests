@@ -1,0 +1,65 @@
+import ./samples { Nudge, with_bar, with_pivot }
+
+const shark = assemble(design.goblin) catch _ { panic("the goblin shark should fit") }
+
+// At this notch the hinge is straight below the ear pivot, at (560, 365).
+const upright = 208
+
+fn moved(pin: Pin, x: F64, y: F64) -> Linkage { apply(shark, :move(pin, Point { x, y }, upright)) }
+
+fn complaint(change: Edit) -> Text {
+  _ = apply(shark, change) catch refusal { return explain(refusal) }
+  "It was accepted."
+}
+
+test "a pivot moves to the nearest millimeter, and stops at the edge of the head" {
+  expect moved(:pivot(:snout), 700.4, 170.6).design == with_pivot(:snout, 700, 171)
+  expect moved(:pivot(:sling_peg), 5000.0, -9.0).design == with_pivot(:sling_peg, 1060, 120)
+}
+
+test "dragging the hinge down lengthens only the swing arm" {
+  expect moved(:joint(:hinge), 560.0, 375.0).design == with_bar(:swing_arm, 185)
+}
+
+test "a joint that's put back where it is changes nothing" {
+  joint = each(Joint.all)
+  expect apply(shark, :move(:joint(joint), shark.pose(upright).joint(joint), upright)) == shark
+}
+
+test "the knuckle and the heel end up where they're dragged" (dx: Nudge, dy: Nudge) {
+  joint = each(Joint.knuckle, Joint.heel)
+  to = shark.pose(upright).joint(joint) + Point { x: F64(dx), y: F64(dy) }
+  after = apply(shark, :move(:joint(joint), to, upright)) catch _ { return }
+  expect distance(after.pose(upright).joint(joint), to) < 2.0
+}
+
+test "dragging the teeth sets both the length and the bend of their jaw" {
+  joint = each(Joint.upper_tip, Joint.lower_tip)
+  to = shark.pose(upright).joint(joint) + Point { x: -20.0, y: 40.0 }
+  expect distance(moved(:joint(joint), to.x, to.y).pose(upright).joint(joint), to) < 3.0
+}
+
+test "a joint can't be dragged through to its mirror position" {
+  expect moved(:joint(:knuckle), 540.0, 210.0) fails Refusal { bar: :hanger, fault: :mirrored, .. }
+  expect moved(:joint(:heel), 640.0, 460.0) fails Refusal { bar: :strut, fault: :mirrored, .. }
+}
+
+test "of two bars that can't meet, the one that was changed is blamed" {
+  expect complaint(:resize(:hanger, 140))
+    == "The hanger couldn't reach the cheek bar as the jaws draw back."
+  expect complaint(:resize(:cheek, 100))
+    == "The cheek bar couldn't reach the hanger as the jaws draw back."
+  expect complaint(:resize(:strut, 400))
+    == "The throat strut would jam against the jaw lever in mid-stroke."
+}
+
+test "a pivot that's moved too far is blamed on its own bar" {
+  // Drawn back, the hinge would be 384 mm from this pivot, and the two bars add up to 350 mm.
+  expect complaint(:move(:pivot(:snout), Point { x: 780.0, y: 160.0 }, upright))
+    == "The hanger couldn't reach the cheek bar as the jaws draw back."
+}
+
+test "bars needn't reach past the point where the teeth meet" {
+  after = moved(:pivot(:throat), 360.0, 460.0)
+  expect after.shuts() and pose.solve(after.design, pose.last_notch) is :jams(_)
+}
