@@ -44,8 +44,8 @@ pub table Bar | label: Str     | from: Pin        | to: Pin {
 
 // A band pulls only when it's longer than `slack` millimeters. Stiffness is in newtons per meter.
 pub table Band | label: Str    | peg: Pivot  | joint: Joint | slack: F64 | stiffness: F64 {
-  sling        | "Sling band"  | :sling_peg  | :knuckle     | 240.0      | 1000.0
-  recoil       | "Return band" | :return_peg | :hinge       | 200.0      | 200.0
+  sling        | "Sling band"  | :sling_peg  | :hinge       | 313.0      | 2300.0
+  recoil       | "Return band" | :return_peg | :hinge       | 200.0      | 80.0
 }
 
 pub const shortest = 40
@@ -78,7 +78,7 @@ pub const goblin = Design {
     Spot { x: 560, y: 190 },
     Spot { x: 725, y: 160 },
     Spot { x: 428, y: 460 },
-    Spot { x: 960, y: 175 },
+    Spot { x: 830, y: 200 },
     Spot { x: 220, y: 370 },
   ],
   bars: [175, 195, 155, 130, 217, 127, 265],

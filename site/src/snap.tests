@@ -1,0 +1,47 @@
+import ./design { goblin }
+import ./linkage { assemble }
+import ./samples { Tweak, tweaked, with_bar, with_pivot }
+
+test "fully drawn, the bands hold the energy that Hooke's law gives" {
+  // The hinge is at (422.1, 297.7), so the sling is 419.4 mm long and the return band 214.6 mm.
+  // That's 2300 × 0.1064² / 2 + 80 × 0.0146² / 2 joules.
+  expect bands.energy(assemble(goblin).pose(0)).is_near(13.03, 0.02)
+}
+
+test "the goblin shark shuts its jaws, at the speed of the real one" {
+  bite = release(assemble(goblin), 0)
+  expect bite.shuts
+  expect bite.top_speed().is_near(3.1, 0.05)
+}
+
+test "a short pull doesn't shut the jaws, and no pull doesn't move them" {
+  shark = assemble(goblin)
+  rest = bands.resting_notch(shark)
+  twitch = release(shark, rest - 30)
+  expect rest < twitch.end().notch < shark.front and not twitch.shuts
+  expect release(shark, rest).frames.size == 1
+}
+
+test "a tighter sling is faster, and a longer swing arm thrusts farther" {
+  usual = release(assemble(goblin), 0)
+  expect release(assemble(with_pivot(:sling_peg, 860, 200)), 0).top_speed() > usual.top_speed()
+  expect release(assemble(with_bar(:swing_arm, 185)), 0).thrust() > usual.thrust()
+}
+
+test "a slack sling leaves the jaws at their back stop" {
+  shark = assemble(with_pivot(:sling_peg, 650, 200))
+  expect bands.resting_notch(shark) == 0 and release(shark, 0).thrust() == 0.0
+}
+
+test "time runs forward, and the teeth never have more energy than the bands gave up" (
+  tweaks: [Tweak; 4],
+  from: pose.Notch,
+) {
+  bite = release(assemble(tweaked(tweaks)) catch _ { return }, from)
+  for i in 1..bite.frames.size {
+    frame = bite.frames[i]
+    expect frame.ms.is_finite() and frame.ms > bite.frames[i - 1].ms
+    expect joint_mass * frame.speed * frame.speed / 2.0 <= bands.energy(bite.start().pose)
+    expect bite.at(frame.ms).notch == frame.notch
+  }
+}
