@@ -23,6 +23,13 @@ pub fn Point.is_nearby(self) -> Bool { @x.abs() <= 2000.0 and @y.abs() <= 2000.0
 
 pub fn distance(a: Point, b: Point) -> F64 { (b - a).length() }
 
+// The point that's this share of the way from `a` to `b`.
+pub fn between(a: Point, b: Point, share: F64) -> Point { a + (b - a) * share }
+
+pub fn polar(heading: F64, length: F64) -> Point {
+  Point { x: heading.to_radians().cos(), y: heading.to_radians().sin() } * length
+}
+
 pub fn distance_squared(a: Point, b: Point) -> F64 {
   (b.x - a.x) * (b.x - a.x) + (b.y - a.y) * (b.y - a.y)
 }

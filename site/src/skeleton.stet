@@ -1,0 +1,63 @@
+// The bars, bands and teeth.
+import ./bands
+import ./design { Band, Bar }
+import ./geometry { Point, distance }
+import ./pose { Pose }
+import ./svg
+
+pub view Cartilage(bar: Bar, now: Pose, ...g) {
+  ends = svg.points([now.at(bar.from), now.at(bar.to)])
+
+  <g class="bar" data-bar={bar.name} ...>
+    <polyline class="edge" points={ends}/>
+    <polyline class="core" points={ends}/>
+  </g>
+}
+
+// A band gets thinner as it's stretched, and goes wavy when it's slack.
+pub view Ligament(band: Band, now: Pose) {
+  (peg, joint) = (now.pivot(band.peg), now.joint(band.joint))
+  stretch = bands.stretch(band, now)
+  girth = if band == :sling { 13.0 } else { 7.0 }
+
+  <path
+    class="band"
+    class.slack={stretch < 0.0}
+    data-band={band.name}
+    transform={svg.along(peg, joint)}
+    d={wave(distance(peg, joint), 3.0 * max(-stretch, 0.0).sqrt())}
+    stroke-width={girth / (1.0 + 2.0 * max(stretch, 0.0) / band.slack)}
+  />
+}
+
+fn wave(length: F64, height: F64) -> Text {
+  var path = "M0,0 Q{svg.xy(Point { x: length / 10.0, y: height })} {(length / 5.0).to_fixed(2)},0"
+  for crest in 2..=5 { path.add(" T{(length * F64(crest) / 5.0).to_fixed(2)},0") }
+  path
+}
+
+pub view Teeth(plan: design.Design, now: Pose) {
+  for bar in [Bar.upper_jaw, Bar.lower_jaw] {
+    <path
+      class="teeth"
+      transform={svg.along(now.at(bar.from), now.at(bar.to))}
+      d={fangs(plan.length(bar), if bar == :upper_jaw { 1.0 } else { -1.0 })}
+    />
+  }
+}
+
+// A row of needles that curve toward the throat, with the longest at the tip of the jaw. `side` is
+// 1 for teeth that hang down, and -1 for teeth that stand up.
+fn fangs(jaw_length: F64, side: F64) -> Text {
+  var path = "", x = jaw_length + 6.0
+  while x > jaw_length * 0.25 {
+    height = side * (40.0 * x / jaw_length - 2.0)
+    root = svg.xy(Point { x, y: side * 12.0 })
+    out = svg.points([Point { x: 5.0, y: height * 0.6 }, Point { x: -6.0, y: height }])
+    home = svg.points([Point { x: 2.0, y: -height * 0.4 }, Point { x: -2.0, y: -height }])
+    path.add("M{root} q{out} q{home} Z ")
+    x -= 17.0
+  }
+
+  path
+}
