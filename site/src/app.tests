@@ -10,3 +10,11 @@ test "the page opens on the goblin shark's bars, bands and skin" {
   expect ends_of(tab, :swing_arm)[0] == Point { x: 560.0, y: 190.0 }
   expect tab.count(css(".band")) == 2 and tab.count(css(".skin")) == 1
 }
+
+test "solid skin hides the works" {
+  tab = open_tab("/")
+  expect tab.attribute(css(".works"), "opacity") == "1"
+  tab.type("Skin", "100")
+  expect tab.attribute(css(".skin"), "opacity") == "1"
+  expect (tab.attribute(css(".works"), "opacity")?.to_float() else 1.0) < 0.1
+}

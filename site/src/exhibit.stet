@@ -2,6 +2,60 @@
 import ./bands
 import ./design
 import ./linkage
+import ./motion { Motion, Pace }
+import ./pose
+import ./snap
 
 pub live jaws = linkage.assemble(design.goblin) catch _ { panic("the goblin shark doesn't fit") }
-pub live now = @jaws.pose(bands.resting_notch(@jaws))
+
+pub var doing = Motion.resting
+pub var pace = Pace.slow
+
+pub live rest = bands.resting_notch(@jaws)
+pub live notch: pose.Notch = @doing.notch(@rest).clamp(@jaws.back, @jaws.front)
+pub live now = @jaws.pose(@notch)
+
+task animate {
+  run while @doing.is_animated()
+
+  var last_frame = await Window.next_frame()
+  loop {
+    frame = await Window.next_frame()
+
+    // A hidden tab gets no frames, so a long gap counts as a short one.
+    @doing = @doing.after(min(frame - last_frame, 100.0), @pace, @rest)
+    last_frame = frame
+  }
+}
+
+pub fn set_pace(chosen: Pace) { @pace = chosen }
+
+// Stops the jaws wherever they are.
+pub fn hold() {
+  pull_and_release.stop()
+  @doing = :held(@notch)
+}
+
+// The jaws can be drawn back by hand, or eased forward to look at the whole stroke.
+pub fn pull_to(wanted: Int) { @doing = :held(wanted.clamp(@jaws.back, @jaws.front)) }
+
+pub fn relax() { @doing = :relaxing(F64(@notch)) }
+
+pub fn release() {
+  if @notch >= @rest { return relax() }
+  @doing = :flying(Frozen.of(snap.release(@jaws, @notch)), 0.0)
+}
+
+// Draws the jaws all the way back, and lets them go.
+pub action pull_and_release() {
+  skip if running
+
+  from = @notch
+  for step in 0..=25 {
+    pull_to(from + (@jaws.back - from) * step / 25)
+    await sleep(16ms)
+  }
+
+  await sleep(200ms)
+  release()
+}

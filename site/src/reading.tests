@@ -1,4 +1,4 @@
-// Reads the drawing back out of the page.
+// Helps the page tests to read the drawing back, and to take hold of things in it.
 import test_tabs { BrowserTab, css }
 import ./design { Bar }
 import ./geometry { Point, distance }
@@ -26,3 +26,19 @@ pub fn drawn_lengths(tab: BrowserTab) -> List<F64> {
 }
 
 pub const goblin_lengths: List<F64> = [175.0, 195.0, 155.0, 130.0, 217.0, 127.0, 265.0]
+
+pub fn hinge_of(tab: BrowserTab) -> Point { ends_of(tab, :swing_arm)[1] }
+
+// The distance between the tips of the two jaws.
+pub fn opening(tab: BrowserTab) -> F64 {
+  distance(ends_of(tab, :upper_jaw)[1], ends_of(tab, :lower_jaw)[1])
+}
+
+pub fn move_to(tab: BrowserTab, x: F64, y: F64) { tab.point_at(css("#tank"), x, y) }
+
+pub fn grab(tab: BrowserTab, x: F64, y: F64) {
+  move_to(tab, x, y)
+  tab.pointer_down()
+}
+
+pub fn grab_ring(tab: BrowserTab) { grab(tab, 445.0, 622.0) }

@@ -36,7 +36,7 @@ fn lower_pouch(now: Pose) -> Text {
   (hinge, tip) = (now.joint(:hinge), now.joint(:lower_tip))
   heading = (tip - hinge).heading()
   chin = between(hinge, tip, 0.8) + geometry.polar(heading + 90.0, 75.0)
-  hollow = between(belly, between(hinge, tip, 0.3), 0.7)
+  hollow = between(belly + Point { x: 110.0 }, between(hinge, tip, 0.3), 0.2)
   "M{xy(neck)} L{xy(belly)} C{xy(hollow)} {xy(chin)} {xy(tip)} L{xy(hinge)} L{xy(palate)} Z"
 }
 

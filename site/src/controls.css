@@ -1,0 +1,3 @@
+.controls { display: flex; flex-wrap: wrap; align-items: center; gap: 0.6rem 1rem; padding: 0.6rem 0.8rem }
+label { display: flex; align-items: center; gap: 0.6rem; color: var(--faint) }
+input { width: 6.5rem }

@@ -1,0 +1,33 @@
+// The ring that draws the jaws back. It slides along a rail, and has a cord to the hinge.
+import ./exhibit
+import ./geometry { Point }
+import ./hand
+import ./svg
+
+fn on_rail(notch: Int) -> Point { Point { x: 240.0 + F64(notch), y: 622.0 } }
+
+pub view Ring() {
+  (place, stop, home) = (on_rail(exhibit.notch), on_rail(exhibit.jaws.back), on_rail(exhibit.rest))
+
+  <g class="pull" class.away={exhibit.doing.is_animated()}>
+    <polyline class="rail" points={svg.points([stop, home])}/>
+    if place.x < home.x {
+      <polyline class="drawn" points={svg.points([place, home])}/>
+    }
+    <polyline class="cord" points={svg.points([place, exhibit.now.joint(:hinge)])}/>
+    if stop.x < home.x {
+      <path class="arrow" d="M12,-8 l-9,8 l9,8 m14,-16 l-9,8 l9,8" transform={svg.moved_to(stop)}/>
+      <text x={(stop.x + home.x) / 2.0} y="680">"Pull back, and let go"</text>
+    }
+    <g
+      class="ring"
+      transform={svg.moved_to(place)}
+      on.pointerdown={hand.touch(:ring)}
+      on.pointermove={}
+    >
+      <circle r="60" fill="transparent"/>
+      <circle class="glow" r="33"/>
+      <circle class="hoop" r="22"/>
+    </g>
+  </g>
+}
