@@ -1,16 +1,24 @@
+import widgets/shortcuts
+import ./caption { Caption }
+import ./commands
 import ./controls { Controls }
 import ./tank { Tank }
 
 view Page() {
   var skin_percent = 45
+  var listener = shortcuts.Listener()
 
-  <main class="dark">
+  <main
+    class="dark"
+    on.keydown={if @listener.press(event, commands.all) is some(name) { commands.run(name) }}
+  >
     <header>
       <h1>"The Goblin Shark’s Jaws"</h1>
       <p>"Pull them back and let go. Then move a pivot, and invent a stranger bite."</p>
     </header>
     <div class="stage">
       <Tank skin_percent={@skin_percent}/>
+      <Caption/>
       <Controls skin_percent={edit @skin_percent}/>
     </div>
   </main>

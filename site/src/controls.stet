@@ -1,20 +1,13 @@
 // The row of controls under the tank.
 import icons { Icon }
+import ./bench
+import ./commands
 import ./exhibit
-import ./hand
 import ./motion { Pace }
 
 pub view Controls(edit skin_percent: Int) {
   <div class="controls">
-    <button
-      class="primary"
-      on.click={
-        hand.cancel()
-        exhibit.pull_and_release()
-      }
-    >
-      <Icon name={icons.zap}/>"Snap"
-    </button>
+    <button class="primary" on.click={commands.run(:snap)}><Icon name={icons.zap}/>"Snap"</button>
     <div class="segmented" role="group" aria-label="Speed">
       for pace in Pace.all {
         <button aria-pressed={exhibit.pace == pace} on.click={exhibit.set_pace(pace)}>
@@ -23,5 +16,13 @@ pub view Controls(edit skin_percent: Int) {
       }
     </div>
     <label>"Skin" <input type="range" min="0" max="100" value={edit @skin_percent}/></label>
+    <div class="row end">
+      <button class="ghost" disabled={not bench.shop.can_undo()} on.click={commands.run(:undo)}>
+        <Icon name={icons.undo_2}/>"Undo"
+      </button>
+      <button class="ghost" disabled={not bench.shop.can_redo()} on.click={commands.run(:redo)}>
+        <Icon name={icons.redo_2}/>"Redo"
+      </button>
+    </div>
   </div>
 }

@@ -107,7 +107,7 @@ fn blame(refusal: Refusal, before: Design, after: Design) -> Refusal {
 pub fn explain(refusal: Refusal) -> Text {
   other = (partner(refusal.bar)?.label else "").lower_ascii()
   trouble = match refusal.fault {
-    :stretched => "couldn't reach the {other} {moment(refusal.notch)}"
+    :stretched => "couldn’t reach the {other} {moment(refusal.notch)}"
     :cramped => "would jam against the {other} {moment(refusal.notch)}"
     :mirrored => "would have to flip to its mirror position"
     :hits_glass => "would hit the glass {moment(refusal.notch)}"

@@ -46,9 +46,9 @@ test "a joint can't be dragged through to its mirror position" {
 
 test "of two bars that can't meet, the one that was changed is blamed" {
   expect complaint(:resize(:hanger, 140))
-    == "The hanger couldn't reach the cheek bar as the jaws draw back."
+    == "The hanger couldn’t reach the cheek bar as the jaws draw back."
   expect complaint(:resize(:cheek, 100))
-    == "The cheek bar couldn't reach the hanger as the jaws draw back."
+    == "The cheek bar couldn’t reach the hanger as the jaws draw back."
   expect complaint(:resize(:strut, 400))
     == "The throat strut would jam against the jaw lever in mid-stroke."
 }
@@ -56,7 +56,7 @@ test "of two bars that can't meet, the one that was changed is blamed" {
 test "a pivot that's moved too far is blamed on its own bar" {
   // Drawn back, the hinge would be 384 mm from this pivot, and the two bars add up to 350 mm.
   expect complaint(:move(:pivot(:snout), Point { x: 780.0, y: 160.0 }, upright))
-    == "The hanger couldn't reach the cheek bar as the jaws draw back."
+    == "The hanger couldn’t reach the cheek bar as the jaws draw back."
 }
 
 test "bars needn't reach past the point where the teeth meet" {

@@ -1,19 +1,16 @@
-// The state of the model.
+// The state of the moving jaws.
 import ./bands
-import ./design
-import ./linkage
+import ./bench
 import ./motion { Motion, Pace }
 import ./pose
 import ./snap
 
-pub live jaws = linkage.assemble(design.goblin) catch _ { panic("the goblin shark doesn't fit") }
-
 pub var doing = Motion.resting
 pub var pace = Pace.slow
 
-pub live rest = bands.resting_notch(@jaws)
-pub live notch: pose.Notch = @doing.notch(@rest).clamp(@jaws.back, @jaws.front)
-pub live now = @jaws.pose(@notch)
+pub live rest = bands.resting_notch(bench.jaws)
+pub live notch: pose.Notch = @doing.notch(@rest).clamp(bench.jaws.back, bench.jaws.front)
+pub live now = bench.jaws.pose(@notch)
 
 task animate {
   run while @doing.is_animated()
@@ -37,22 +34,31 @@ pub fn hold() {
 }
 
 // The jaws can be drawn back by hand, or eased forward to look at the whole stroke.
-pub fn pull_to(wanted: Int) { @doing = :held(wanted.clamp(@jaws.back, @jaws.front)) }
+pub fn pull_to(wanted: Int) {
+  @doing = :held(wanted.clamp(bench.jaws.back, bench.jaws.front))
+}
 
-pub fn relax() { @doing = :relaxing(F64(@notch)) }
+pub fn relax() {
+  pull_and_release.stop()
+  @doing = :relaxing(F64(@notch))
+}
 
 pub fn release() {
-  if @notch >= @rest { return relax() }
-  @doing = :flying(Frozen.of(snap.release(@jaws, @notch)), 0.0)
+  @doing = if @notch < @rest {
+    :flying(Frozen.of(snap.release(bench.jaws, @notch)), 0.0)
+  } else {
+    :relaxing(F64(@notch))
+  }
 }
 
 // Draws the jaws all the way back, and lets them go.
 pub action pull_and_release() {
   skip if running
 
+  bench.forget_refusal()
   from = @notch
   for step in 0..=25 {
-    pull_to(from + (@jaws.back - from) * step / 25)
+    pull_to(from + (bench.jaws.back - from) * step / 25)
     await sleep(16ms)
   }
 

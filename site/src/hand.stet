@@ -1,9 +1,12 @@
 // Turns a pointer's presses and moves in the tank into changes to the exhibit.
+import ./bench
+import ./design { Bar, Pin }
+import ./edits { Edit }
 import ./exhibit
 import ./geometry { Point }
 import ./pose { tank_width }
 
-pub type Thing = ring
+pub type Thing = ring | bar(Bar) | pin(Pin)
 
 // `notch` is where the jaws were when the thing was picked up.
 data Grip { thing: Thing, pointer: Int, from: Point, notch: pose.Notch }
@@ -13,11 +16,18 @@ var grip: Grip? = none
 // A thing hears a press before the tank does, but only the tank can say where the press was.
 var touched: Thing? = none
 
+// The pin that's being dragged and where it's wanted, which may not be where it can go.
+pub var reaching: (Pin, Point)? = none
+
+pub live holding = @grip?.thing
+
 pub fn touch(thing: Thing) { @touched = thing }
 
 pub fn press(event: PointerEvent) {
   thing = @touched.take() else return
   if @grip is not none or event.button != 0 { return }
+  bench.keep()
+  bench.forget_refusal()
   exhibit.hold()
   @grip = Grip { thing, pointer: event.id, from: locate(event), notch: exhibit.notch }
 }
@@ -25,15 +35,22 @@ pub fn press(event: PointerEvent) {
 pub fn move(event: PointerEvent) {
   held = gripped_by(event) else return
   shift = locate(event) - held.from
-
-  // The ring slides a millimeter for each notch.
-  exhibit.pull_to(held.notch + shift.x.round().to_int_clamped(-9999, 9999))
+  match held.thing {
+    // The ring slides a millimeter for each notch.
+    :ring | :bar(_) => exhibit.pull_to((F64(held.notch) + shift.x).round().to_int_clamped())
+    :pin(pin) => {
+      wanted = bench.shop.kept.pose(held.notch).at(pin) + shift
+      @reaching = (pin, wanted)
+      bench.attempt(:move(pin, wanted, held.notch))
+    }
+  }
 }
 
 pub fn lift(event: PointerEvent) {
-  if gripped_by(event) is none { return }
-  @grip = none
-  exhibit.release()
+  held = gripped_by(event) else return
+  (@grip, @reaching) = (none, none)
+  bench.keep()
+  if held.thing is (:ring | :bar(_)) { exhibit.release() } else { exhibit.relax() }
 }
 
 pub fn lose(event: PointerEvent) {
@@ -42,7 +59,22 @@ pub fn lose(event: PointerEvent) {
 
 // Ends a gesture as if it had never begun.
 pub fn cancel() {
-  if @grip.take() is not none { exhibit.relax() }
+  if @grip is none { return }
+  (@grip, @reaching) = (none, none)
+  bench.abandon()
+  exhibit.relax()
+}
+
+// Makes an edit that isn't a drag, as one step to undo.
+pub fn make(change: Edit) {
+  cancel()
+  exhibit.relax()
+  bench.attempt(change)
+  bench.keep()
+}
+
+pub fn nudge(pin: Pin, shift: Point) {
+  if @grip is none { make(:move(pin, exhibit.now.at(pin) + shift, exhibit.notch)) }
 }
 
 // A button that's let go in another window is never reported.

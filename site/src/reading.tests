@@ -42,3 +42,21 @@ pub fn grab(tab: BrowserTab, x: F64, y: F64) {
 }
 
 pub fn grab_ring(tab: BrowserTab) { grab(tab, 445.0, 622.0) }
+
+pub fn place_of(tab: BrowserTab, label: Str) -> Point {
+  transform = tab.attribute(css("[aria-label='{label}']"), "transform") else panic("no transform")
+  read_point(transform.replace("translate(", "").replace(")", ""))
+}
+
+// Picks up a pin and moves it, without letting go.
+pub fn carry(tab: BrowserTab, label: Str, dx: F64, dy: F64) {
+  from = place_of(tab, label)
+  grab(tab, from.x, from.y)
+  move_to(tab, from.x + dx, from.y + dy)
+}
+
+pub fn caption(tab: BrowserTab) -> Text { tab.texts(css(".caption")).join("") }
+
+pub fn marked_bars(tab: BrowserTab) -> List<Bar> {
+  Bar.all.filter(bar => tab.count(css(".refused[data-bar={bar.name}]")) == 1)
+}

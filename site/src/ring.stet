@@ -1,4 +1,5 @@
 // The ring that draws the jaws back. It slides along a rail, and has a cord to the hinge.
+import ./bench
 import ./exhibit
 import ./geometry { Point }
 import ./hand
@@ -7,7 +8,7 @@ import ./svg
 fn on_rail(notch: Int) -> Point { Point { x: 240.0 + F64(notch), y: 622.0 } }
 
 pub view Ring() {
-  (place, stop, home) = (on_rail(exhibit.notch), on_rail(exhibit.jaws.back), on_rail(exhibit.rest))
+  (place, stop, home) = (on_rail(exhibit.notch), on_rail(bench.jaws.back), on_rail(exhibit.rest))
 
   <g class="pull" class.away={exhibit.doing.is_animated()}>
     <polyline class="rail" points={svg.points([stop, home])}/>

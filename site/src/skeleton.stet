@@ -5,12 +5,15 @@ import ./geometry { Point, distance }
 import ./pose { Pose }
 import ./svg
 
-pub view Cartilage(bar: Bar, now: Pose, ...g) {
+pub view Cartilage(bar: Bar, now: Pose, is_refused: Bool, ...g) {
   ends = svg.points([now.at(bar.from), now.at(bar.to)])
 
-  <g class="bar" data-bar={bar.name} ...>
+  <g class="bar" class.refused={is_refused} data-bar={bar.name} ...>
+    <title>{bar.label}</title>
+    <polyline class="halo" points={ends}/>
     <polyline class="edge" points={ends}/>
     <polyline class="core" points={ends}/>
+    if is_refused { <polyline class="stripes" points={ends}/> }
   </g>
 }
 

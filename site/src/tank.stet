@@ -1,7 +1,9 @@
 // The picture of the whole model.
+import ./bench
 import ./design { Band, Bar }
 import ./exhibit
 import ./hand
+import ./pins { Pins }
 import ./pose { tank_height, tank_width }
 import ./ring { Ring }
 import ./skeleton
@@ -24,11 +26,23 @@ pub view Tank(skin_percent: Int) {
     <Water/>
     <Skin now={exhibit.now} opacity={skin_opacity}/>
     <Ring/>
-    <skeleton.Teeth plan={exhibit.jaws.design} now={exhibit.now}/>
-    // The works fade away as the skin over them turns solid.
-    <g class="works" opacity={min(2.05 - 2.0 * skin_opacity, 1.0)}>
+    <skeleton.Teeth plan={bench.jaws.design} now={exhibit.now}/>
+    // The works fade away as the skin over them turns solid, unless there's a marked bar to see.
+    <g
+      class="works"
+      opacity={if bench.refusal is none { min(2.05 - 2.0 * skin_opacity, 1.0) } else { 1.0 }}
+    >
       for band in Band.all { <skeleton.Ligament band={band} now={exhibit.now}/> }
-      for bar in Bar.all { <skeleton.Cartilage bar={bar} now={exhibit.now}/> }
+      for bar in Bar.all {
+        <skeleton.Cartilage
+          bar={bar}
+          now={exhibit.now}
+          is_refused={bench.refusal?.bar == bar}
+          on.pointerdown={hand.touch(:bar(bar))}
+          on.pointermove={}
+        />
+      }
+      <Pins/>
     </g>
   </svg>
 }

@@ -1,0 +1,39 @@
+// The state of the design: what's built, what was built before, and what has just been refused.
+import ./design
+import ./edits { Edit }
+import ./linkage
+import ./pose { Refusal }
+import ./workshop { Workshop }
+
+pub const goblin_shark = linkage.assemble(design.goblin) catch _ {
+  panic("the goblin shark doesn't fit")
+}
+
+pub var shop = Workshop(goblin_shark)
+pub var refusal: Refusal? = none
+
+pub live jaws = @shop.shown
+
+pub fn attempt(change: Edit) {
+  @refusal = none
+  @shop.attempt(change) catch problem { @refusal = problem }
+}
+
+pub fn keep() { @shop.keep() }
+
+pub fn forget_refusal() { @refusal = none }
+
+pub fn abandon() {
+  @refusal = none
+  @shop.abandon()
+}
+
+pub fn undo() {
+  @refusal = none
+  @shop.undo()
+}
+
+pub fn redo() {
+  @refusal = none
+  @shop.redo()
+}

@@ -1,0 +1,32 @@
+// The commands that have both a button and a key.
+import widgets/shortcuts { Command }
+import ./bench
+import ./exhibit
+import ./hand
+
+pub type Name = snap | undo | redo | cancel
+
+pub const all: List<Command<Name>> = [
+  Command { id: :snap, label: "Snap", keys: "s" },
+  Command { id: :undo, label: "Undo", keys: "mod+z" },
+  Command { id: :redo, label: "Redo", keys: "mod+shift+z" },
+  Command { id: :cancel, label: "Cancel a drag", keys: "escape" },
+]
+
+pub fn run(name: Name) {
+  // In the middle of a drag, it's that drag which Undo takes back.
+  was_dragging = hand.holding is not none and bench.shop.is_trying()
+  hand.cancel()
+  match name {
+    :snap => exhibit.pull_and_release()
+    :undo if not was_dragging => {
+      exhibit.relax()
+      bench.undo()
+    }
+    :redo => {
+      exhibit.relax()
+      bench.redo()
+    }
+    else => {}
+  }
+}

@@ -1,0 +1,73 @@
+import test_tabs { open_tab, wait }
+import ./reading {
+  caption, carry, drawn_lengths, ends_of, goblin_lengths, marked_bars, move_to, place_of,
+}
+
+with test_tabs
+
+const snout = Point { x: 725.0, y: 160.0 }
+
+test "a dragged pivot takes its bar along, and the whole drag is one step to undo and redo" {
+  tab = open_tab("/")
+  carry(tab, "Snout pivot", -10.0, 5.0)
+  move_to(tab, 695.0, 180.0)
+  tab.pointer_up()
+  expect ends_of(tab, :hanger)[0] == Point { x: 695.0, y: 180.0 }
+  expect drawn_lengths(tab) == goblin_lengths
+
+  tab.click("Undo")
+  expect place_of(tab, "Snout pivot") == snout and tab.is_disabled("Undo")
+  tab.click("Redo")
+  expect place_of(tab, "Snout pivot") == Point { x: 695.0, y: 180.0 } and tab.is_disabled("Redo")
+}
+
+test "a pivot that's dragged too far stays where it last fitted, with its bar marked" {
+  tab = open_tab("/")
+  carry(tab, "Snout pivot", 10.0, 0.0)
+  expect marked_bars(tab) == []
+  move_to(tab, 790.0, 160.0)
+  tab.pointer_up()
+  expect place_of(tab, "Snout pivot") == Point { x: 735.0, y: 160.0 }
+  expect marked_bars(tab) == [:hanger]
+  expect caption(tab)
+    == "That won’t fit. The hanger couldn’t reach the cheek bar as the jaws draw back."
+
+  tab.click("Undo")
+  expect marked_bars(tab) == [] and place_of(tab, "Snout pivot") == snout
+}
+
+test "the knuckle won't follow the pointer to its mirror position" {
+  tab = open_tab("/")
+  before = place_of(tab, "Knuckle")
+  carry(tab, "Knuckle", -175.0, -143.0)
+  tab.pointer_up()
+  expect caption(tab) == "That won’t fit. The hanger would have to flip to its mirror position."
+  expect place_of(tab, "Knuckle") == before and tab.is_disabled("Undo")
+}
+
+test "Escape or Undo in the middle of a drag takes back that drag, and no earlier one" {
+  tab = open_tab("/")
+  tab.press_in("Snout pivot", "left")
+  carry(tab, "Snout pivot", -20.0, 20.0)
+  tab.press(each("escape", "ctrl+z"))
+  move_to(tab, 690.0, 190.0)
+  tab.pointer_up()
+  expect place_of(tab, "Snout pivot") == Point { x: 720.0, y: 160.0 }
+}
+
+test "a pin that's only pressed leaves nothing to undo" {
+  tab = open_tab("/")
+  carry(tab, "Heel", 0.0, 0.0)
+  tab.pointer_up()
+  expect tab.is_disabled("Undo")
+}
+
+test "an edit in the middle of a snap stops it, and the jaws come to rest" {
+  tab = open_tab("/")
+  tab.press("s")
+  wait(each(200ms, 900ms))
+  tab.press_in("Ear pivot", "down")
+  always(() => reading.hinge_of(tab).x < 640.0, () => wait(2s))
+  expect place_of(tab, "Ear pivot") == Point { x: 560.0, y: 195.0 }
+  expect drawn_lengths(tab) == goblin_lengths
+}
