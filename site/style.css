@@ -3,7 +3,7 @@
 @palette { color: #ff9db0; gray: cool }
 
 /* The exhibit is in the deep sea, so it's dark whatever the device prefers. */
-:root {
+:root, .dark {
   color-scheme: dark;
   --font-heading: "Iowan Old Style", "Palatino Linotype", Palatino, Georgia, serif;
   --abyss: #050d18;
@@ -16,6 +16,9 @@
   --ghost: #6fe3f5;
   --sponge: #ffd257;
   --refused: #ff4d3d;
+  --background: var(--abyss);
+  --muted: #17293d;
+  --secondary: var(--muted);
+  --accent: var(--muted);
+  --border: var(--line);
 }
-
-html, body, main { background: var(--abyss) }

@@ -2,6 +2,7 @@ import widgets/shortcuts
 import ./caption { Caption }
 import ./commands
 import ./controls { Controls }
+import ./lengths { Lengths }
 import ./tank { Tank }
 
 view Page() {
@@ -21,5 +22,6 @@ view Page() {
       <Caption/>
       <Controls skin_percent={edit @skin_percent}/>
     </div>
+    <aside><Lengths/></aside>
   </main>
 }

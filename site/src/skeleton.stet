@@ -5,10 +5,10 @@ import ./geometry { Point, distance }
 import ./pose { Pose }
 import ./svg
 
-pub view Cartilage(bar: Bar, now: Pose, is_refused: Bool, ...g) {
+pub view Cartilage(bar: Bar, now: Pose, is_lit: Bool, is_refused: Bool, ...g) {
   ends = svg.points([now.at(bar.from), now.at(bar.to)])
 
-  <g class="bar" class.refused={is_refused} data-bar={bar.name} ...>
+  <g class="bar" class.lit={is_lit} class.refused={is_refused} data-bar={bar.name} ...>
     <title>{bar.label}</title>
     <polyline class="halo" points={ends}/>
     <polyline class="edge" points={ends}/>

@@ -3,6 +3,7 @@ import ./bench
 import ./design { Band, Bar }
 import ./exhibit
 import ./hand
+import ./lengths
 import ./pins { Pins }
 import ./pose { tank_height, tank_width }
 import ./ring { Ring }
@@ -37,6 +38,7 @@ pub view Tank(skin_percent: Int) {
         <skeleton.Cartilage
           bar={bar}
           now={exhibit.now}
+          is_lit={lengths.pointed == bar}
           is_refused={bench.refusal?.bar == bar}
           on.pointerdown={hand.touch(:bar(bar))}
           on.pointermove={}

@@ -1,0 +1,47 @@
+// A slider for the length of each bar.
+import ./bench
+import ./design { Bar, Length }
+import ./exhibit
+import ./hand
+
+// The bar whose slider is in use, which is lit up in the tank.
+pub var pointed: Bar? = none
+
+fn slide(bar: Bar, millimeters: Int) {
+  length = Length.of(millimeters) else return
+  hand.cancel()
+  exhibit.relax()
+  bench.attempt(:resize(bar, length))
+}
+
+pub view Lengths() {
+  <section>
+    <h2>"Lengthen a bar"</h2>
+    for bar in Bar.all { <Slider bar={bar}/> }
+  </section>
+}
+
+view Slider(bar: Bar) {
+  length: Int = bench.jaws.design.bars[Int(bar)]
+
+  <label
+    class.pointed={@pointed == bar or hand.holding == some(:bar(bar))}
+    class.refused={bench.refusal?.bar == bar}
+    on.pointerenter={@pointed = bar}
+    on.pointerleave={@pointed = none}
+  >
+    <span>{bar.label}</span>
+    <input
+      type="range"
+      aria-label={bar.label}
+      min={design.shortest}
+      max={design.longest}
+      value={length}
+      on.input={slide(bar, value)}
+      on.change={bench.keep()}
+      on.focus={@pointed = bar}
+      on.blur={@pointed = none}
+    />
+    <span class="length">"{length} mm"</span>
+  </label>
+}
