@@ -2,6 +2,7 @@ import widgets/shortcuts
 import ./caption { Caption }
 import ./commands
 import ./controls { Controls }
+import ./figures { Figures }
 import ./lengths { Lengths }
 import ./tank { Tank }
 
@@ -21,6 +22,7 @@ view Page() {
       <Tank skin_percent={@skin_percent}/>
       <Caption/>
       <Controls skin_percent={edit @skin_percent}/>
+      <Figures/>
     </div>
     <aside><Lengths/></aside>
   </main>

@@ -3,6 +3,7 @@ import ./design
 import ./edits { Edit }
 import ./linkage
 import ./pose { Refusal }
+import ./snap
 import ./workshop { Workshop }
 
 pub const goblin_shark = linkage.assemble(design.goblin) catch _ {
@@ -13,6 +14,7 @@ pub var shop = Workshop(goblin_shark)
 pub var refusal: Refusal? = none
 
 pub live jaws = @shop.shown
+pub live full_snap = snap.release(@jaws, @jaws.back)
 
 pub fn attempt(change: Edit) {
   @refusal = none

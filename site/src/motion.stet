@@ -2,7 +2,7 @@
 import ./snap { Snap }
 
 // How long the jaws stay clenched after a bite, in milliseconds.
-const clench_ms = 650.0
+pub const clench_ms = 650.0
 
 // While they relax, the jaws cover about two thirds of the way to rest in this many milliseconds.
 const relax_ms = 170.0

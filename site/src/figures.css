@@ -1,0 +1,25 @@
+.figures {
+  display: flex;
+  flex-wrap: wrap;
+  gap: 0.4rem 1rem;
+  padding: 0.7rem 1rem;
+  border-top: 1px solid var(--line);
+}
+
+dl { flex: 1 1 20rem; display: grid; grid-template-columns: repeat(4, 1fr); gap: 0.4rem; margin: 0 }
+dl > div { display: block; grid-column: auto; min-height: 4.6rem }
+dt, figcaption { margin: 0; color: var(--faint); font-size: 0.8rem }
+dd { margin: 0; white-space: nowrap }
+.amount { font: 1.6rem/1.3 var(--font-heading) }
+.gain { color: var(--ghost); font-size: 0.75rem }
+
+figure { flex: 0 0 15.5rem; margin: 0 }
+svg { display: block; width: 100%; margin-top: 0.3rem; overflow: visible; fill: none }
+.axes { stroke: #3d5873 }
+.usual { stroke: var(--faint); stroke-dasharray: 3 3 }
+.speed { stroke: var(--ghost); stroke-width: 2 }
+
+@media (max-width: 640px) {
+  .amount { font-size: 1.3rem }
+  figure { flex-grow: 1 }
+}
