@@ -12,6 +12,7 @@
   pointer-events: none;
 }
 
+.caught { color: var(--sponge) }
 .caption.refused { border-color: var(--refused); background: #4a0f0fe6 }
 
 /* A small tank has no room for it, so it goes underneath, at a height that doesn't change. */

@@ -1,14 +1,36 @@
 // The line of words that says what has just happened in the tank.
 import ./bench
+import ./bite { Outcome }
 import ./edits
+import ./exhibit
+import ./prey
 
 pub view Caption() {
   <p class="caption" class.refused={bench.refusal is not none} role="status">
     if bench.refusal is some(refusal) {
       <strong>"That won’t fit. "</strong>
       {edits.explain(refusal)}
+    } else if exhibit.rest == bench.jaws.back {
+      "The sling isn’t pulling the jaws forward. Drag its green peg toward the snout."
+    } else if exhibit.doing is :flying(_, _) {
+      "Snap!"
+    } else if prey.outcome is some(outcome) {
+      <Verdict outcome={outcome}/>
     } else {
       "Pull the green ring to bite. Drag any pivot or joint to rebuild the jaws."
     }
   </p>
+}
+
+view Verdict(outcome: Outcome) {
+  match outcome {
+    :caught(_, _) => {
+      <strong class="caught">"Caught it! "</strong>
+      "Now move the sponge, or drag a pivot."
+    }
+    :slipped(_, _) if bench.full_snap.shuts => "It slipped out. Pull farther back."
+    :slipped(_, _) => "It slipped out. These jaws never shut."
+    :knocked(_, _) => "Knocked away! It wasn’t between both jaws."
+    :missed(by_mm) => "Missed by {by_mm.ceil()} mm."
+  }
 }

@@ -3,6 +3,7 @@ import ./bands
 import ./bench
 import ./motion { Motion, Pace }
 import ./pose
+import ./prey
 import ./snap
 
 pub var doing = Motion.resting
@@ -30,6 +31,7 @@ pub fn set_pace(chosen: Pace) { @pace = chosen }
 // Stops the jaws wherever they are.
 pub fn hold() {
   pull_and_release.stop()
+  prey.forget_outcome()
   @doing = :held(@notch)
 }
 
@@ -40,15 +42,19 @@ pub fn pull_to(wanted: Int) {
 
 pub fn relax() {
   pull_and_release.stop()
+  prey.forget_outcome()
   @doing = :relaxing(F64(@notch))
 }
 
 pub fn release() {
-  @doing = if @notch < @rest {
-    :flying(Frozen.of(snap.release(bench.jaws, @notch)), 0.0)
-  } else {
-    :relaxing(F64(@notch))
+  if @notch >= @rest {
+    @doing = :relaxing(F64(@notch))
+    return
   }
+
+  flight = snap.release(bench.jaws, @notch)
+  prey.snap_at(flight)
+  @doing = :flying(Frozen.of(flight), 0.0)
 }
 
 // Draws the jaws all the way back, and lets them go.
@@ -56,6 +62,7 @@ pub action pull_and_release() {
   skip if running
 
   bench.forget_refusal()
+  prey.forget_outcome()
   from = @notch
   for step in 0..=25 {
     pull_to(from + (bench.jaws.back - from) * step / 25)

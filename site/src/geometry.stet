@@ -26,6 +26,12 @@ pub fn distance(a: Point, b: Point) -> F64 { (b - a).length() }
 // The point that's this share of the way from `a` to `b`.
 pub fn between(a: Point, b: Point, share: F64) -> Point { a + (b - a) * share }
 
+pub fn distance_to_segment(point: Point, a: Point, b: Point) -> F64 {
+  (way, offset) = (b - a, point - a)
+  share = (way.x * offset.x + way.y * offset.y) / distance_squared(a, b)
+  distance(point, between(a, b, share.clamp(0.0, 1.0)))
+}
+
 pub fn polar(heading: F64, length: F64) -> Point {
   Point { x: heading.to_radians().cos(), y: heading.to_radians().sin() } * length
 }

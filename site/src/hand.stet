@@ -5,8 +5,9 @@ import ./edits { Edit }
 import ./exhibit
 import ./geometry { Point }
 import ./pose { tank_width }
+import ./prey
 
-pub type Thing = ring | bar(Bar) | pin(Pin)
+pub type Thing = ring | bar(Bar) | pin(Pin) | sponge(taken_from: Point)
 
 // `notch` is where the jaws were when the thing was picked up.
 data Grip { thing: Thing, pointer: Int, from: Point, notch: pose.Notch }
@@ -38,6 +39,7 @@ pub fn move(event: PointerEvent) {
   match held.thing {
     // The ring slides a millimeter for each notch.
     :ring | :bar(_) => exhibit.pull_to((F64(held.notch) + shift.x).round().to_int_clamped())
+    :sponge(taken_from) => prey.move_to(taken_from + shift)
     :pin(pin) => {
       wanted = bench.shop.kept.pose(held.notch).at(pin) + shift
       @reaching = (pin, wanted)
@@ -59,7 +61,8 @@ pub fn lose(event: PointerEvent) {
 
 // Ends a gesture as if it had never begun.
 pub fn cancel() {
-  if @grip is none { return }
+  held = @grip else return
+  if held.thing is :sponge(taken_from) { prey.move_to(taken_from) }
   (@grip, @reaching) = (none, none)
   bench.abandon()
   exhibit.relax()

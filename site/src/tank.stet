@@ -9,6 +9,7 @@ import ./pose { tank_height, tank_width }
 import ./ring { Ring }
 import ./skeleton
 import ./skin { Skin }
+import ./sponge { Sponge }
 import ./trail { Trail }
 import ./water { Water }
 
@@ -29,6 +30,7 @@ pub view Tank(skin_percent: Int) {
     <Skin now={exhibit.now} opacity={skin_opacity}/>
     <Trail/>
     <Ring/>
+    <Sponge/>
     <skeleton.Teeth plan={bench.jaws.design} now={exhibit.now}/>
     // The works fade away as the skin over them turns solid, unless there's a marked bar to see.
     <g

@@ -1,0 +1,54 @@
+import test_tabs { BrowserTab, css, open_tab, wait }
+import ./reading { caption, grab, grab_ring, move_to }
+
+with test_tabs
+
+fn is_drawn_at(tab: BrowserTab, place: Str) -> Bool {
+  (tab.attribute(css(".sponge"), "style") else "").contains(place)
+}
+
+test "a full snap catches the sponge, says so only afterward, and lets it drift home" {
+  tab = open_tab("/")
+  tab.click("Snap")
+  wait(800ms)
+  expect caption(tab) == "Snap!" and is_drawn_at(tab, "905px 430px")
+  wait(1s)
+  expect caption(tab).starts_with("Caught it!") and not is_drawn_at(tab, "905px 430px")
+  wait(1s)
+  expect is_drawn_at(tab, "905px 430px")
+}
+
+test "a timid pull misses" {
+  tab = open_tab("/")
+  grab_ring(tab)
+  move_to(tab, 425.0, 622.0)
+  tab.pointer_up()
+  wait(2s)
+  expect caption(tab).starts_with("Missed by")
+}
+
+test "the sponge can be dragged out of reach, but not out of the tank" {
+  tab = open_tab("/")
+  grab(tab, 905.0, 430.0)
+  move_to(tab, 1250.0, 740.0)
+  tab.pointer_up()
+  expect is_drawn_at(tab, "1160px 680px")
+}
+
+test "Escape puts a dragged sponge back" {
+  tab = open_tab("/")
+  grab(tab, 905.0, 430.0)
+  move_to(tab, 1000.0, 500.0)
+  expect not is_drawn_at(tab, "905px 430px")
+  tab.press("escape")
+  expect is_drawn_at(tab, "905px 430px")
+}
+
+test "a snap that's interrupted catches nothing" {
+  tab = open_tab("/")
+  tab.click("Snap")
+  wait(800ms)
+  tab.press_in(each("Ear pivot", "Sponge"), "down")
+  wait(2s)
+  expect caption(tab).starts_with("Pull the green ring")
+}
