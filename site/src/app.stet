@@ -3,6 +3,7 @@ import ./caption { Caption }
 import ./commands
 import ./controls { Controls }
 import ./figures { Figures }
+import ./gallery { Gallery }
 import ./lengths { Lengths }
 import ./tank { Tank }
 
@@ -24,6 +25,6 @@ view Page() {
       <Controls skin_percent={edit @skin_percent}/>
       <Figures/>
     </div>
-    <aside><Lengths/></aside>
+    <aside><Lengths/><Gallery/></aside>
   </main>
 }

@@ -1,14 +1,11 @@
 // The state of the design: what's built, what was built before, and what has just been refused.
-import ./design
 import ./edits { Edit }
-import ./linkage
 import ./pose { Refusal }
 import ./snap
+import ./species { Species }
 import ./workshop { Workshop }
 
-pub const goblin_shark = linkage.assemble(design.goblin) catch _ {
-  panic("the goblin shark doesn't fit")
-}
+pub const goblin_shark = Species.goblin.jaws()
 
 pub var shop = Workshop(goblin_shark)
 pub var refusal: Refusal? = none
