@@ -3,8 +3,8 @@ import ./caption { Caption }
 import ./commands
 import ./controls { Controls }
 import ./figures { Figures }
-import ./gallery { Gallery }
 import ./lengths { Lengths }
+import ./panel { Panel }
 import ./tank { Tank }
 
 view Page() {
@@ -25,6 +25,6 @@ view Page() {
       <Controls skin_percent={edit @skin_percent}/>
       <Figures/>
     </div>
-    <aside><Lengths/><Gallery/></aside>
+    <aside><Lengths/><Panel/></aside>
   </main>
 }

@@ -1,6 +1,7 @@
 // The line of words that says what has just happened in the tank.
 import ./bench
 import ./bite { Outcome }
+import ./dares { Dare }
 import ./edits
 import ./exhibit
 import ./prey
@@ -26,11 +27,18 @@ view Verdict(outcome: Outcome) {
   match outcome {
     :caught(_, _) => {
       <strong class="caught">"Caught it! "</strong>
-      "Now move the sponge, or drag a pivot."
+      {what_next()}
     }
     :slipped(_, _) if bench.full_snap.shuts => "It slipped out. Pull farther back."
     :slipped(_, _) => "It slipped out. These jaws never shut."
     :knocked(_, _) => "Knocked away! It wasn’t between both jaws."
     :missed(by_mm) => "Missed by {by_mm.ceil()} mm."
   }
+}
+
+fn what_next() -> Text {
+  if prey.won.size == Dare.all.size { return "You’ve done every dare." }
+  dare = prey.dare else return "Now try a dare, or invent a stranger bite."
+  if not prey.won.has(dare) { return "But the dare asks for more. {dare.hint}" }
+  "That’s {prey.won.size} of the {Dare.all.size} dares. Pick another."
 }

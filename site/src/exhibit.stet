@@ -21,7 +21,9 @@ task animate {
     frame = await Window.next_frame()
 
     // A hidden tab gets no frames, so a long gap counts as a short one.
-    @doing = @doing.after(min(frame - last_frame, 100.0), @pace, @rest)
+    next = @doing.after(min(frame - last_frame, 100.0), @pace, @rest)
+    if @doing is :flying(flight, _) and next is not :flying(_, _) { prey.score(flight) }
+    @doing = next
     last_frame = frame
   }
 }

@@ -10,6 +10,7 @@ test "every ready-made design shuts on a full pull" {
 test "choosing a species, even twice, is one step, and Undo brings back one's own jaws"
     with test_tabs {
   tab = open_tab("/")
+  tab.click("Strange jaws")
   tab.press_in("Ear pivot", "down")
   expect tab.count(css(".gallery [aria-pressed=true]")) == 0
   tab.click("Harpoon")

@@ -1,5 +1,6 @@
-// The state of the sponge.
+// The state of the sponge, and of the dares to catch it.
 import ./bite { Outcome }
+import ./dares { Dare }
 import ./geometry { Point }
 import ./pose { tank_height, tank_width }
 import ./snap { Snap }
@@ -7,12 +8,31 @@ import ./snap { Snap }
 const margin = 40.0
 
 // The sponge drifts back here after every snap.
-pub var home = Point { x: 905.0, y: 430.0 }
+pub var home = Dare.first_bite.sponge()
 
 // What the latest snap does to the sponge. It's known as soon as the jaws are let go.
 pub var outcome: Outcome? = none
 
+pub var won = Set<Dare>()
+var last_chosen = Dare.first_bite
+
+// A dare is on only while the sponge is where the dare put it.
+pub live dare: Dare? = if @home == @last_chosen.sponge() { @last_chosen } else { none }
+
 pub fn snap_at(flight: Snap) { @outcome = bite.judge(flight, @home) }
+
+// A catch counts only once its snap has played out.
+pub fn score(flight: Snap) {
+  verdict = @outcome else return
+  for candidate in Dare.all {
+    if candidate.is_won_by(flight, verdict, @home) { @won.add(candidate) }
+  }
+}
+
+pub fn take_on(chosen: Dare) {
+  move_to(chosen.sponge())
+  @last_chosen = chosen
+}
 
 pub fn forget_outcome() { @outcome = none }
 

@@ -1,0 +1,34 @@
+// The tabs beside the tank.
+import widgets/tabs
+import ./about { About }
+import ./dare_list { DareList }
+import ./gallery { Gallery }
+
+table Topic | label: Str {
+  dares     | "Dares"
+  species   | "Strange jaws"
+  about     | "The real shark"
+}
+
+pub view Panel() {
+  var topic = Topic.dares
+
+  <section>
+    <tabs.Tabs
+      id="topics"
+      aria-label="More to do"
+      items={Topic.all}
+      selected={@topic}
+      on.select={@topic = value}
+    >
+      view label(item) { {item.label} }
+    </tabs.Tabs>
+    <tabs.Panel id="topics">
+      match @topic {
+        :dares => <DareList/>
+        :species => <Gallery/>
+        :about => <About/>
+      }
+    </tabs.Panel>
+  </section>
+}
