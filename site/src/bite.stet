@@ -2,9 +2,12 @@
 import ./design { Bar }
 import ./geometry { Point, distance, distance_to_segment, polar, turn }
 import ./pose { Pose }
-import ./snap { Frame, Snap }
+import ./snap { Snap }
 
 pub const sponge_radius = 26.0
+
+// The sponge is soft, so the jaws can press this far into it and still slide past.
+const give_mm = 18.0
 const knocked_mm = 110.0
 
 const biting_bars: List<Bar> = [:cheek, :upper_jaw, :lower_jaw]
@@ -13,22 +16,36 @@ const biting_bars: List<Bar> = [:cheek, :upper_jaw, :lower_jaw]
 // way round from the upper teeth to the lower.
 pub data Seat { depth: F64, share: F64 }
 
-// `ms` is when the jaws first touch the sponge.
+// `ms` is when the sponge starts to move.
 pub type Outcome =
   | missed(by_mm: F64)
   | knocked(ms: F64, to: Point)
   | slipped(ms: F64, seat: Seat)
   | caught(ms: F64, seat: Seat)
 
+// A sponge that's touched while it's between both jaws is carried along, and is caught if they then
+// close far enough to squeeze it. Any other touch knocks it away.
 pub fn judge(flight: Snap, sponge: Point) -> Outcome {
-  var nearest = F64.infinity()
+  var nearest = F64.infinity(), knock: Outcome? = none
   for frame in flight.frames {
     gap = clearance(frame.pose, sponge)
-    if gap <= 0.0 { return after_touching(frame, flight.end().pose, sponge) }
     nearest = min(nearest, gap)
+    if gap > 0.0 { continue }
+
+    if seat_in(frame.pose, sponge) is some(seat) {
+      is_squeezed = seat.room(flight.end().pose) < 2.0 * sponge_radius
+      return if is_squeezed { :caught(frame.ms, seat) } else { :slipped(frame.ms, seat) }
+    }
+
+    if knock is none {
+      away = (sponge - frame.pose.joint(:hinge)).heading()
+      knock = :knocked(frame.ms, sponge + polar(away, knocked_mm))
+    }
+
+    if gap < -give_mm { break }
   }
 
-  :missed(nearest)
+  knock else :missed(nearest)
 }
 
 fn clearance(now: Pose, sponge: Point) -> F64 {
@@ -40,21 +57,14 @@ fn clearance(now: Pose, sponge: Point) -> F64 {
   nearest - sponge_radius
 }
 
-// A sponge that's between both jaws when they touch it is carried along, and is caught if they then
-// close far enough to squeeze it.
-fn after_touching(touch: Frame, last: Pose, sponge: Point) -> Outcome {
-  (now, hinge) = (touch.pose, touch.pose.joint(:hinge))
-  bearing = (sponge - hinge).heading()
-  angle = turn(upper_heading(now), bearing)
+// It's none if the sponge isn't between the jaws, or is beyond the end of the shorter one.
+fn seat_in(now: Pose, sponge: Point) -> Seat? {
+  hinge = now.joint(:hinge)
+  angle = turn(upper_heading(now), (sponge - hinge).heading())
   depth = distance(hinge, sponge)
   reach = min(distance(hinge, now.joint(:upper_tip)), distance(hinge, now.joint(:lower_tip)))
-  if not (0.0 < angle < now.gape()) or depth > reach + sponge_radius / 2.0 {
-    return :knocked(touch.ms, sponge + polar(bearing, knocked_mm))
-  }
-
-  seat = Seat { depth, share: angle / now.gape() }
-  if seat.room(last) < 2.0 * sponge_radius { return :caught(touch.ms, seat) }
-  :slipped(touch.ms, seat)
+  if not (0.0 < angle < now.gape()) or depth > reach + sponge_radius / 2.0 { return none }
+  Seat { depth, share: angle / now.gape() }
 }
 
 pub fn Seat.heading(self, now: Pose) -> F64 { upper_heading(now) + @share * now.gape() }

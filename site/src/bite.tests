@@ -25,3 +25,9 @@ test "a sponge slips out of jaws that run out of energy while they're still wide
   expect try_for(690.0, 500.0, from: 170) is :slipped(_, _)
   expect try_for(690.0, 500.0) is :caught(_, _)
 }
+
+test "a sponge that the upper teeth only brush on their way past is still caught" {
+  // The upper teeth pass through (880, 394).
+  expect try_for(880.0, 410.0) is :caught(_, _)
+  expect try_for(880.0, 394.0) is :knocked(_, _)
+}
