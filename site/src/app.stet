@@ -1,10 +1,12 @@
 import widgets/shortcuts
+import widgets/toasts
 import ./caption { Caption }
 import ./commands
 import ./controls { Controls }
 import ./figures { Figures }
 import ./lengths { Lengths }
 import ./panel { Panel }
+import ./sharing { ShareButton }
 import ./tank { Tank }
 
 view Page() {
@@ -18,6 +20,7 @@ view Page() {
     <header>
       <h1>"The Goblin Shark’s Jaws"</h1>
       <p>"Pull them back and let go. Then move a pivot, and invent a stranger bite."</p>
+      <ShareButton/>
     </header>
     <div class="stage">
       <Tank skin_percent={@skin_percent}/>
@@ -26,5 +29,6 @@ view Page() {
       <Figures/>
     </div>
     <aside><Lengths/><Panel/></aside>
+    <toasts.ToastList/>
   </main>
 }

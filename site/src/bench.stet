@@ -1,4 +1,5 @@
 // The state of the design: what's built, what was built before, and what has just been refused.
+import ./design { Design }
 import ./edits { Edit }
 import ./pose { Refusal }
 import ./snap
@@ -16,6 +17,11 @@ pub live full_snap = snap.release(@jaws, @jaws.back)
 pub fn attempt(change: Edit) {
   @refusal = none
   @shop.attempt(change) catch problem { @refusal = problem }
+}
+
+pub fn start_from(plan: Design) {
+  attempt(:load(plan))
+  @shop = Workshop(@shop.shown)
 }
 
 pub fn keep() { @shop.keep() }

@@ -1,0 +1,45 @@
+import test_tabs { open_tab, role, wait }
+import ./reading { drawn_lengths, goblin_lengths, marked_bars }
+import ./samples { with_bar }
+
+with test_tabs
+
+test "a design survives a reload, with nothing to undo" {
+  tab = open_tab("/")
+  tab.type(role(:field, "Hanger"), "210")
+  wait(1s)
+  tab.reload()
+  expect drawn_lengths(tab)[1] == 210.0 and tab.is_disabled("Undo")
+}
+
+test "an edit that was undone doesn't come back with a reload" {
+  tab = open_tab("/")
+  tab.type(role(:field, "Hanger"), "210")
+  wait(1s)
+  tab.click("Undo")
+  wait(1s)
+  tab.reload()
+  expect drawn_lengths(tab) == goblin_lengths
+}
+
+test "a link that's copied straight after an edit opens the same jaws for a friend" {
+  tab = open_tab("/")
+  tab.type(role(:field, "Hanger"), "210")
+  tab.click("Copy link")
+  expect tab.is_visible("Copied a link to these jaws.")
+  link = tab.copied() else panic("nothing was copied")
+  expect link.starts_with("http")
+  friend = open_tab("/?{link.cut('?').1 else ""}", browser: "phone")
+  expect drawn_lengths(friend)[1] == 210.0
+}
+
+test "a link to jaws that can't be assembled is refused like any other edit" {
+  tab = open_tab("/?jaws={recipe.write(with_bar(:cheek, 60))}")
+  expect drawn_lengths(tab) == goblin_lengths and marked_bars(tab) == [:cheek]
+}
+
+test "a damaged link says so" {
+  tab = open_tab("/?jaws=560-190")
+  expect tab.is_visible("That link is damaged, so here is the goblin shark.")
+  expect drawn_lengths(tab) == goblin_lengths
+}
