@@ -17,8 +17,14 @@
   --sponge: #ffd257;
   --refused: #ff4d3d;
   --background: var(--abyss);
+  --foreground: #f2f6fa;
+  --muted-foreground: #9db2c6;
   --muted: #17293d;
   --secondary: var(--muted);
   --accent: var(--muted);
   --border: var(--line);
+}
+
+@media (min-width: 1600px) and (min-height: 900px) {
+  html { font-size: 120% }
 }

@@ -7,20 +7,26 @@ main {
   padding: 0.9rem 1.25rem;
 }
 
-header { grid-column: 1 / -1; display: flex; flex-wrap: wrap; align-items: baseline; gap: 0.1rem 1.25rem }
-h1 { font-size: 1.9rem; font-weight: 500; color: #ffd9df }
-header p { color: var(--faint) }
+header { grid-column: 1 / -1; display: flex; align-items: start }
+hgroup { display: flex; flex-wrap: wrap; align-items: baseline; gap: 0 1.25rem }
+h1 { margin: 0; font-size: clamp(1.35rem, 5vw, 1.9rem); font-weight: 500; color: #ffd9df }
+header p { margin: 0; color: var(--faint) }
 
 .stage, aside { border: 1px solid var(--line); border-radius: 14px; background: var(--surface) }
-.stage { position: relative; align-self: start; overflow: hidden }
-aside { display: flex; flex-direction: column; gap: 0.6rem; padding: 0.9rem 1.1rem }
+.stage { align-self: start; overflow: hidden }
+.glass { position: relative; max-width: calc(100dvh / 0.7); margin-inline: auto }
+aside { display: flex; flex-direction: column; gap: 0.3rem; padding: 0.9rem 1.1rem }
 
 @media (max-width: 1000px) {
   main { grid-template-columns: minmax(0, 1fr) }
+  aside { display: grid; grid-template-columns: repeat(auto-fit, minmax(17rem, 1fr)); gap: 0.5rem 2rem }
 }
 
-@media (max-width: 640px) {
-  main { padding-inline: 0 }
-  header { padding-inline: 1rem }
-  .stage, aside { border-inline: 0; border-radius: 0 }
+/* On a phone, the tank stays in sight while the sliders scroll under it. */
+@media (max-width: 640px) and (orientation: portrait) {
+  main { display: block; padding: 0 }
+  header { padding: 0.7rem 0.2rem 0.7rem 1rem }
+  .stage { display: contents }
+  .glass { position: sticky; top: 0; z-index: 2; background: var(--surface) }
+  aside { border-inline: 0; border-radius: 0 }
 }

@@ -18,13 +18,14 @@ view Page() {
     on.keydown={if @listener.press(event, commands.all) is some(name) { commands.run(name) }}
   >
     <header>
-      <h1>"The Goblin Shark’s Jaws"</h1>
-      <p>"Pull them back and let go. Then move a pivot, and invent a stranger bite."</p>
+      <hgroup>
+        <h1>"The Goblin Shark’s Jaws"</h1>
+        <p>"Pull them back and let go. Then move a pivot, and invent a stranger bite."</p>
+      </hgroup>
       <ShareButton/>
     </header>
     <div class="stage">
-      <Tank skin_percent={@skin_percent}/>
-      <Caption/>
+      <div class="glass"><Tank skin_percent={@skin_percent}/><Caption/></div>
       <Controls skin_percent={edit @skin_percent}/>
       <Figures/>
     </div>

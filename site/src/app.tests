@@ -1,4 +1,4 @@
-import test_tabs { css, open_tab }
+import test_tabs { css, open_tab, role }
 import ./geometry { Point }
 import ./reading { drawn_lengths, ends_of, goblin_lengths }
 
@@ -17,4 +17,12 @@ test "solid skin hides the works" {
   tab.type("Skin", "100")
   expect tab.attribute(css(".skin"), "opacity") == "1"
   expect (tab.attribute(css(".works"), "opacity")?.to_float() else 1.0) < 0.1
+}
+
+test "on a phone the page fits, and the tank stays in sight while a slider is used" {
+  tab = open_tab("/")
+  tab.resize(360, 640)
+  expect not tab.overflows_horizontally(css("html"))
+  tab.click(role(:field, "Lower jaw"))
+  expect tab.bounding_box(css("#tank")).y == 0.0
 }

@@ -4,6 +4,7 @@ li { margin: 0 }
 button {
   display: flex;
   align-items: center;
+  justify-content: start;
   gap: 0.7rem;
   width: 100%;
   padding: 0.3rem 0.6rem;

@@ -6,14 +6,14 @@
   border-top: 1px solid var(--line);
 }
 
-dl { flex: 1 1 20rem; display: grid; grid-template-columns: repeat(4, 1fr); gap: 0.4rem; margin: 0 }
+dl { flex: 3 1 23rem; display: grid; grid-template-columns: repeat(4, 1fr); gap: 0.4rem; margin: 0 }
 dl > div { display: block; grid-column: auto; min-height: 4.6rem }
 dt, figcaption { margin: 0; color: var(--faint); font-size: 0.8rem }
 dd { margin: 0; white-space: nowrap }
 .amount { font: 1.6rem/1.3 var(--font-heading) }
 .gain { color: var(--ghost); font-size: 0.75rem }
 
-figure { flex: 0 0 15.5rem; margin: 0 }
+figure { flex: 1 1 12rem; max-width: 16rem; margin: 0 }
 svg { display: block; width: 100%; margin-top: 0.3rem; overflow: visible; fill: none }
 .axes { stroke: #3d5873 }
 .usual { stroke: var(--faint); stroke-dasharray: 3 3 }
@@ -21,5 +21,5 @@ svg { display: block; width: 100%; margin-top: 0.3rem; overflow: visible; fill: 
 
 @media (max-width: 640px) {
   .amount { font-size: 1.3rem }
-  figure { flex-grow: 1 }
+  figure { max-width: none }
 }

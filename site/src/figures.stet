@@ -52,7 +52,7 @@ view SpeedChart(mine: Snap) {
   fastest = max(mine.top_speed(), @natural.top_speed())
 
   <figure>
-    <figcaption>"Tooth speed, 0–{longest.to_fixed(0)} ms after a full pull"</figcaption>
+    <figcaption>"Tooth speed, 0–{longest.to_fixed(0)} ms"</figcaption>
     <svg viewBox="0 0 {chart_width} {chart_height}" role="img" aria-label="Speed against time">
       <path class="axes" d="M0,0 V{chart_height} H{chart_width}"/>
       <polyline class="usual" points={curve(@natural, longest, fastest)}/>

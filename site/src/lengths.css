@@ -3,6 +3,7 @@ h2 { margin-bottom: 0.4rem; font-size: 1.2rem; font-weight: 500 }
 label {
   display: grid;
   grid-template-columns: 5.4rem 1fr 3.6rem;
+  align-content: center;
   align-items: center;
   gap: 0.4rem;
   min-height: 2.05rem;

@@ -23,7 +23,7 @@ pub view Panel() {
     >
       view label(item) { {item.label} }
     </tabs.Tabs>
-    <tabs.Panel id="topics">
+    <tabs.Panel id="topics" style.margin-top="0.75rem">
       match @topic {
         :dares => <DareList/>
         :species => <Gallery/>

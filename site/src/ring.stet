@@ -10,7 +10,7 @@ fn on_rail(notch: Int) -> Point { Point { x: 240.0 + F64(notch), y: 622.0 } }
 pub view Ring() {
   (place, stop, home) = (on_rail(exhibit.notch), on_rail(bench.jaws.back), on_rail(exhibit.rest))
 
-  <g class="pull" class.away={exhibit.doing.is_animated()}>
+  <g class="pull" class.away={exhibit.doing is (:flying(_, _) | :clenched(_, _))}>
     <polyline class="rail" points={svg.points([stop, home])}/>
     if place.x < home.x {
       <polyline class="drawn" points={svg.points([place, home])}/>

@@ -45,7 +45,7 @@ action copy_link() {
 }
 
 pub view ShareButton() {
-  <button class="ghost" style.margin-inline-start="auto" on.click={copy_link()}>
+  <button class="ghost" style.margin-inline-start="auto" style.flex="none" on.click={copy_link()}>
     <Icon name={icons.link}/>"Copy link"
   </button>
 }
