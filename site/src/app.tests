@@ -26,3 +26,13 @@ test "on a phone the page fits, and the tank stays in sight while a slider is us
   tab.click(role(:field, "Lower jaw"))
   expect tab.bounding_box(css("#tank")).y == 0.0
 }
+
+test "after any fiddling, the bars are drawn at the lengths that the sliders say" {
+  set_time_limit(120s)
+  tab = open_tab("/")
+  tab.set_frame_rate(4)
+  for _ in 0..12 {
+    tab.run_random_steps(8)
+    expect tab.texts(css(".length")) == drawn_lengths(tab).map(length => "{length} mm")
+  }
+}

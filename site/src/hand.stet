@@ -72,6 +72,7 @@ pub fn cancel() {
 pub fn make(change: Edit) {
   cancel()
   exhibit.relax()
+  bench.keep()
   bench.attempt(change)
   bench.keep()
 }

@@ -31,6 +31,7 @@ view Slider(bar: Bar) {
     on.pointerleave={@pointed = none}
   >
     <span>{bar.label}</span>
+    // A browser may send no change event once a refused length has been set back.
     <input
       type="range"
       aria-label={bar.label}
@@ -39,6 +40,8 @@ view Slider(bar: Bar) {
       value={length}
       on.input={slide(bar, value)}
       on.change={bench.keep()}
+      on.pointerup={bench.keep()}
+      on.pointercancel={bench.keep()}
       on.focus={@pointed = bar}
       on.blur={@pointed = none}
     />

@@ -71,3 +71,18 @@ test "an edit in the middle of a snap stops it, and the jaws come to rest" {
   expect place_of(tab, "Ear pivot") == Point { x: 560.0, y: 195.0 }
   expect drawn_lengths(tab) == goblin_lengths
 }
+
+test "leaving the page in the middle of a drag takes it back" {
+  tab = open_tab("/")
+  carry(tab, "Snout pivot", -20.0, 20.0)
+  tab.hide()
+  tab.show()
+  expect place_of(tab, "Snout pivot") == snout and tab.is_disabled("Undo")
+}
+
+test "a dragged joint recuts just the bars that hold it" {
+  tab = open_tab("/")
+  carry(tab, "Jaw hinge", 0.0, 10.0)
+  tab.pointer_up()
+  expect drawn_lengths(tab) == [185.0] + goblin_lengths[1..]
+}

@@ -62,3 +62,13 @@ test "a second finger can't move or release jaws that the first is holding" {
   wait(500ms)
   expect hinge_of(tab) == drawn_back
 }
+
+test "the jaws can also be drawn back by one of their bars" {
+  tab = open_tab("/")
+  reading.grab(tab, 559.0, 270.0)
+  move_to(tab, 300.0, 270.0)
+  expect hinge_of(tab) == drawn_back and tab.is_disabled("Undo")
+  tab.pointer_up()
+  wait(1200ms)
+  expect opening(tab) < 20.0
+}
