@@ -11,6 +11,7 @@ dl > div { display: block; grid-column: auto; min-height: 4.6rem }
 dt, figcaption { margin: 0; color: var(--faint); font-size: 0.8rem }
 dd { margin: 0; white-space: nowrap }
 .amount { font: 1.6rem/1.3 var(--font-heading) }
+.note { color: var(--faint); font-size: 0.75rem }
 .gain { color: var(--ghost); font-size: 0.75rem }
 
 figure { flex: 1 1 12rem; max-width: 16rem; margin: 0 }

@@ -43,6 +43,8 @@ view Figure(name: Str, amount: F64, usual: F64, unit: Str, places: u8 = 0) {
     if gain != 0.0 {
       sign = if gain > 0.0 { "+" } else { "−" }
       <dd class="gain">"{sign}{gain.abs().to_fixed(places)} vs. goblin"</dd>
+    } else {
+      <dd class="note">"on a full pull"</dd>
     }
   </div>
 }
