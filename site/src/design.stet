@@ -43,11 +43,12 @@ pub table Bar | label: Str     | from: Pin        | to: Pin {
 }
 
 // A band pulls only when it's longer than `slack` millimeters. Stiffness is in newtons per meter.
-pub table Band | label: Str    | peg: Pivot  | joint: Joint | slack: F64 | stiffness: F64 {
-  sling        | "Sling band"  | :sling_peg  | :hinge       | 313.0      | 2300.0
-  recoil       | "Return band" | :return_peg | :hinge       | 200.0      | 80.0
+pub table Band | peg: Pivot  | joint: Joint | slack: F64 | stiffness: F64 {
+  sling        | :sling_peg  | :hinge       | 313.0      | 2300.0
+  recoil       | :return_peg | :hinge       | 200.0      | 80.0
 }
 
+// These limits are set by the size of the tank.
 pub const shortest = 40
 pub const longest = 420
 pub const sharpest_bend = 70

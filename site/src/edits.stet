@@ -16,6 +16,10 @@ pub fn apply(before: Linkage, change: Edit) -> Linkage fails Refusal {
     }
   }
 
+  claim if succeeds and change is (:resize(_, _) | :move(:joint(_), _, _)) {
+    result.design.pivots == before.design.pivots
+  }
+
   claim if succeeds and change is :move(:pivot(_), _, _) {
     result.design.bars == before.design.bars
   }

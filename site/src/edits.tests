@@ -12,7 +12,7 @@ fn complaint(change: Edit) -> Text {
   "It was accepted."
 }
 
-test "a pivot moves to the nearest millimeter, and stops at the edge of the head" {
+test "a pivot moves to the nearest millimeter, and stays well inside the tank" {
   expect moved(:pivot(:snout), 700.4, 170.6).design == with_pivot(:snout, 700, 171)
   expect moved(:pivot(:sling_peg), 5000.0, -9.0).design == with_pivot(:sling_peg, 1060, 120)
 }

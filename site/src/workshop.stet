@@ -63,7 +63,7 @@ pub fn Workshop.redo(edit self) {
 pub proof fn undo_is_exact(before: Workshop) {
   spec restored = undone(finished(before))
 
-  require before.is_trying()
+  require before.shown != before.kept
 
   claim identical(restored.shown.design, before.kept.design)
   claim identical(redone(restored).shown.design, before.shown.design)
