@@ -16,10 +16,10 @@
   --ghost: #6fe3f5;
   --sponge: #ffd257;
   --refused: #ff4d3d;
-  --background: var(--abyss);
-  --foreground: #f2f6fa;
-  --muted-foreground: #9db2c6;
-  --muted: #17293d;
+
+  /* Stet's look turns light for printing, so these keep a light value too. */
+  --background: light-dark(white, #050d18);
+  --muted: light-dark(#f4f5f7, #17293d);
   --secondary: var(--muted);
   --accent: var(--muted);
   --border: var(--line);
