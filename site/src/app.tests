@@ -1,4 +1,4 @@
-import test_tabs { css, open_tab, role }
+import test_tabs { css, open_tab, role, wait }
 import ./geometry { Point }
 import ./reading { drawn_lengths, ends_of, goblin_lengths }
 
@@ -9,6 +9,19 @@ test "the page opens on the goblin shark's bars, bands and skin" {
   expect drawn_lengths(tab) == goblin_lengths
   expect ends_of(tab, :swing_arm)[0] == Point { x: 560.0, y: 190.0 }
   expect tab.count(css(".band")) == 2 and tab.count(css(".skin")) == 1
+}
+
+test "each band runs from its peg to the hinge, and the sling goes slack in a bite" {
+  // At rest the hinge is at (557.71, 364.99).
+  tab = open_tab("/")
+  expect tab.attribute(css("[data-band=sling]"), "transform")
+    == "translate(830.00,200.00) rotate(148.79)"
+  expect tab.attribute(css("[data-band=recoil]"), "transform")
+    == "translate(220.00,370.00) rotate(-0.85)"
+  expect tab.count(css(".slack")) == 0
+  tab.click("Snap")
+  wait(1700ms)
+  expect tab.attribute(css(".slack"), "data-band") == "sling"
 }
 
 test "solid skin hides the works" {

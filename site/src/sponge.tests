@@ -27,6 +27,17 @@ test "a timid pull misses" {
   expect caption(tab).starts_with("Missed by")
 }
 
+test "a miss says how far short the teeth fell" {
+  // The teeth stop 99.8 mm from the middle of this sponge, whose radius is 26 mm.
+  tab = open_tab("/")
+  grab(tab, 905.0, 430.0)
+  move_to(tab, 1066.0, 366.0)
+  tab.pointer_up()
+  tab.click("Snap")
+  wait(2s)
+  expect caption(tab) == "Missed by 74 mm."
+}
+
 test "the sponge can be dragged out of reach, but not out of the tank" {
   tab = open_tab("/")
   grab(tab, 905.0, 430.0)

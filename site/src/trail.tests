@@ -29,6 +29,7 @@ test "the goblin shark's trail stays for comparison once the design has changed"
 test "a snap of 216 ms has a dot for each 10 ms, and leaves an afterimage for each 20 ms" {
   tab = open_tab("/")
   expect tab.count(css(".flash.upper_tip")) == 22
+  expect tab.count(css(".flash.upper_tip[transform='translate(700.42,326.54)']")) == 1
   tab.click("Snap")
   wait(1700ms)
   expect tab.count(css(".afterimage")) == 11
