@@ -5,7 +5,7 @@ import ./pose { Notch, Pose, Refusal, last_notch, solve }
 // The mouth has to be open here, and the stroke runs both ways from it.
 pub const middle_notch = 240
 
-// The stroke runs from `back` to `front`. Each end is a stop, or else where the teeth meet.
+// The stroke runs from `back` to `front`.
 pub type Linkage {
   pub readonly design: Design,
   pub readonly back: Notch,
@@ -13,14 +13,54 @@ pub type Linkage {
 }
   claim @back <= middle_notch <= @front
   claim every notch in @back..=@front { opens(@design, notch) }
+  // It's never cut short: each end is a stop, or else where the teeth meet.
+  claim @back == 0 or teeth_cross(@design, @back - 1)
+  claim @front == last_notch or teeth_cross(@design, @front + 1)
 
 spec fn opens(plan: Design, notch: Notch) -> Bool {
   opaque
   solve(plan, notch) is :fits(found) and found.gape() >= 0.0
 }
 
+// The bars would fit, but the teeth would have passed each other.
+pub spec fn teeth_cross(plan: Design, notch: Notch) -> Bool {
+  opaque
+
+  claim if result { not opens(plan, notch) }
+
+  solve(plan, notch) is :fits(found) and -90.0 <= found.gape() < 0.0
+}
+
+// The swing arm can get here from mid-stroke, without a jam or the teeth meeting on the way.
+spec fn is_reached(plan: Design, notch: Notch) -> Bool {
+  (every earlier in notch + 1..=middle_notch { opens(plan, earlier) })
+    and (every earlier in middle_notch..notch { opens(plan, earlier) })
+}
+
+// What a refusal says is what happens at its notch.
+spec fn is_deserved(plan: Design, refusal: Refusal) -> Bool {
+  opaque
+
+  claim if result {
+    not opens(plan, refusal.notch)
+      and (refusal.notch == middle_notch or not teeth_cross(plan, refusal.notch))
+  }
+
+  match solve(plan, refusal.notch) {
+    :jams(jam) => refusal == jam
+    :fits(found) => refusal.bar == :lower_jaw and match refusal.fault {
+      :crosses_jaws => refusal.notch == middle_notch and found.gape() < 0.0
+      :folds_back => not (found.gape() >= -90.0)
+      else => false
+    }
+  }
+}
+
 pub fn assemble(plan: Design) -> Linkage fails Refusal {
   claim if succeeds { identical(result.design, plan) }
+  claim if fails refusal {
+    is_reached(plan, refusal.notch) and is_deserved(plan, refusal)
+  }
 
   if not is_open(plan, middle_notch) {
     fail Refusal { bar: :lower_jaw, fault: :crosses_jaws, notch: middle_notch }
@@ -33,8 +73,29 @@ pub fn assemble(plan: Design) -> Linkage fails Refusal {
   Linkage { design: plan, back, front }
 }
 
+// No design that has a stroke is refused. `fitting` is any design and stroke that meet the claims
+// on Linkage, whether or not `assemble` made it.
+pub proof fn whatever_fits_is_accepted(fitting: Linkage) {
+  claim assemble(fitting.design) never fails
+  claim if assemble(fitting.design) returns found { identical(found, fitting) }
+
+  if assemble(fitting.design) fails refusal {
+    prove fitting.back - 1 <= refusal.notch <= fitting.front + 1
+    prove opens(fitting.design, refusal.notch) or teeth_cross(fitting.design, refusal.notch)
+    prove opens(fitting.design, middle_notch) and is_deserved(fitting.design, refusal)
+  }
+
+  if assemble(fitting.design) returns found {
+    prove found.back == fitting.back and found.front == fitting.front
+  }
+}
+
 fn is_open(plan: Design, notch: Notch) -> Bool fails Refusal {
-  claim if succeeds { result == opens(plan, notch) }
+  claim if succeeds {
+    result == opens(plan, notch) and result != teeth_cross(plan, notch)
+  }
+
+  claim if fails refusal { refusal.notch == notch and is_deserved(plan, refusal) }
 
   gape = match solve(plan, notch) {
     :fits(found) => found.gape()
@@ -42,12 +103,13 @@ fn is_open(plan: Design, notch: Notch) -> Bool fails Refusal {
   }
 
   // A gape that grows past 180° comes round to -180°.
-  if gape < -90.0 { fail Refusal { bar: :lower_jaw, fault: :folds_back, notch } }
+  if not (gape >= -90.0) { fail Refusal { bar: :lower_jaw, fault: :folds_back, notch } }
   gape >= 0.0
 }
 
 // Everything that the page draws comes from here. A notch beyond the stroke counts as its end.
 pub fn Linkage.pose(self, notch: Int) -> Pose {
+  claim solve(@design, notch.clamp(@back, @front)) is :fits(solved) and identical(result, solved)
   claim pose.is_true_to(result, @design)
   claim pose.is_unmirrored(result)
   claim result.gape() >= 0.0
@@ -59,4 +121,10 @@ pub fn Linkage.pose(self, notch: Int) -> Pose {
 }
 
 // Whether the teeth meet before the swing arm reaches its front stop.
-pub fn Linkage.shuts(self) -> Bool { @front < last_notch }
+pub fn Linkage.shuts(self) -> Bool {
+  claim result == any notch in middle_notch..=last_notch {
+    is_reached(@design, notch) and teeth_cross(@design, notch)
+  }
+
+  @front < last_notch
+}

@@ -48,3 +48,30 @@ test "the knuckle and the heel move on smoothly, and never toward a mirror posit
     earlier = later
   }
 }
+
+test "the stroke ends at a stop or where the teeth meet, at either end" {
+  // These notches were worked out apart from this code, from the angles of the two triangles.
+  (plan, back, front) = each(
+    (Design { ..design.goblin, lower_bend: 30 }, 0, 440),
+    (Design { ..design.goblin, upper_bend: 10 }, 0, 418),
+    (with_bar(:cheek, 270), 10, 440),
+    (Design { ..design.goblin, upper_bend: 60 }, 20, 369),
+  )
+
+  shark = assemble(plan)
+  expect shark.back == back and shark.front == front and shark.shuts() == (front != 440)
+}
+
+test "a lower jaw that would open past 180° is refused, and not taken to have shut" {
+  expect assemble(with_pivot(:throat, 428, 230)) fails Refusal {
+    bar: :lower_jaw,
+    fault: :folds_back,
+    notch: 110,
+  }
+
+  expect assemble(with_pivot(:throat, 910, 460)) fails Refusal {
+    bar: :lower_jaw,
+    fault: :folds_back,
+    notch: 240,
+  }
+}

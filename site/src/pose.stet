@@ -58,6 +58,7 @@ pub spec fn is_unmirrored(pose: Pose) -> Bool {
 // A pose is worked out afresh from the design, and never from the last pose, so nothing can drift.
 pub fn solve(plan: Design, notch: Notch) -> Fit {
   claim if result is :fits(pose) { is_true_to(pose, plan) and is_unmirrored(pose) }
+  claim if result is :jams(refusal) { refusal.notch == notch }
 
   hinge = extend(plan.place(:ear), back_stop_heading - F64(notch) / 4.0, plan.length(:swing_arm))
   if not is_in_tank(hinge) { return hits_glass(:swing_arm, notch) }

@@ -23,6 +23,9 @@ pub type Snap { pub readonly frames: List<Frame>, pub readonly shuts: Bool }
 // The linkage has only one way to move, so its speed at each notch follows from its energy.
 pub fn release(jaws: Linkage, from: Int) -> Snap {
   claim every frame in result.frames { identical(frame.pose, jaws.pose(frame.notch)) }
+  claim result.start().notch == from.clamp(jaws.back, jaws.front)
+    and result.end().notch <= jaws.front
+  claim result.shuts == (jaws.shuts() and result.end().notch == jaws.front)
 
   start = from.clamp(jaws.back, jaws.front)
   var frames: List<Frame> = [Frame { notch: start, pose: jaws.pose(start), ms: 0.0, speed: 0.0 }]
