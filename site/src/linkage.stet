@@ -112,6 +112,7 @@ pub fn Linkage.pose(self, notch: Int) -> Pose {
   claim solve(@design, notch.clamp(@back, @front)) is :fits(solved) and identical(result, solved)
   claim pose.is_true_to(result, @design)
   claim pose.is_unmirrored(result)
+  claim pose.stays_in_tank(result)
   claim result.gape() >= 0.0
 
   within = notch.clamp(@back, @front)

@@ -1,3 +1,4 @@
+import ./design { Bar }
 import ./geometry { Point, distance }
 import ./samples { Tweak, tweaked, with_bar, with_pivot }
 
@@ -74,4 +75,21 @@ test "a lower jaw that would open past 180° is refused, and not taken to have s
     fault: :folds_back,
     notch: 240,
   }
+}
+
+test "whichever joint would hit whichever pane, the bar that carries it is marked" {
+  // These hit the bottom twice, and then the top, the right and the left.
+  (plan, bar, notch) = each(
+    (with_pivot(:ear, 560, 550), Bar.swing_arm, 240),
+    (with_bar(:lower_jaw, 420), Bar.lower_jaw, 240),
+    (Design { ..with_bar(:cheek, 350), upper_bend: 60 }, Bar.cheek, 381),
+    (with_bar(:upper_jaw, 410), Bar.upper_jaw, 328),
+    (
+      with_pivot(:throat, 170, 460, of: with_bar(:lever, 420, of: with_bar(:lower_jaw, 170))),
+      Bar.lever,
+      25,
+    ),
+  )
+
+  expect assemble(plan) fails refusal and refusal == Refusal { bar, fault: :hits_glass, notch }
 }

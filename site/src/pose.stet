@@ -55,9 +55,17 @@ pub spec fn is_unmirrored(pose: Pose) -> Bool {
     and sidedness(pose.joint(:hinge), pose.pivot(:throat), pose.joint(:heel)) > 0.0
 }
 
+// Both ends of every bar, and so all of it, are at least 15 mm from the glass. So are the pegs.
+pub spec fn stays_in_tank(pose: Pose) -> Bool {
+  every pin: Pin {
+    15.0 <= pose.at(pin).x <= 1185.0 and 15.0 <= pose.at(pin).y <= 705.0
+  }
+}
+
 // A pose is worked out afresh from the design, and never from the last pose, so nothing can drift.
 pub fn solve(plan: Design, notch: Notch) -> Fit {
   claim if result is :fits(pose) { is_true_to(pose, plan) and is_unmirrored(pose) }
+  claim if result is :fits(pose) { stays_in_tank(pose) }
   claim if result is :jams(refusal) { refusal.notch == notch }
 
   hinge = extend(plan.place(:ear), back_stop_heading - F64(notch) / 4.0, plan.length(:swing_arm))

@@ -21,14 +21,14 @@ pub fn tweaked(tweaks: [Tweak]) -> Design {
   plan
 }
 
-pub fn with_bar(bar: Bar, length: Length) -> Design {
-  var plan = goblin
+pub fn with_bar(bar: Bar, length: Length, of: Design = goblin) -> Design {
+  var plan = of
   plan.bars[Int(bar)] = length
   plan
 }
 
-pub fn with_pivot(pivot: Pivot, x: design.Across, y: design.Down) -> Design {
-  var plan = goblin
+pub fn with_pivot(pivot: Pivot, x: design.Across, y: design.Down, of: Design = goblin) -> Design {
+  var plan = of
   plan.pivots[Int(pivot)] = Spot { x, y }
   plan
 }
