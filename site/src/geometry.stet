@@ -57,18 +57,63 @@ pub fn extend(start: Point, heading: F64, length: F64) -> Point {
   require start.is_nearby(), 40.0 <= length <= 500.0
   claim are_apart_by(start, result, length)
 
-  step(start, heading.to_radians().cos(), heading.to_radians().sin(), length)
+  way = direction(heading)
+  Point { x: start.x + way.x * length, y: start.y + way.y * length }
 }
 
-// This scales the cosine and the sine itself, so that no proof rests on how exact they are.
-fn step(start: Point, cosine: F64, sine: F64, length: F64) -> Point {
-  require start.is_nearby(), 40.0 <= length <= 500.0
-  claim are_apart_by(start, result, length)
+// The cosine and the sine of an angle in degrees.
+fn direction(degrees: F64) -> Point {
+  claim is_unit(result)
 
-  if not (cosine.abs() <= 2.0 and sine.abs() <= 2.0) { panic("a heading isn't a number") }
-  size = (cosine * cosine + sine * sine).sqrt()
+  unit(degrees.to_radians().cos(), degrees.to_radians().sin())
+}
+
+spec fn is_unit(way: Point) -> Bool {
+  way.x.abs() <= 1.1 and way.y.abs() <= 1.1 and (way.x * way.x + way.y * way.y - 1.0).abs() <= 1e-12
+}
+
+// Even a cosine and a sine are scaled by this, so that no proof rests on how exact they are.
+fn unit(x: F64, y: F64) -> Point {
+  spec length = (x * x + y * y).sqrt()
+
+  claim is_unit(result)
+  claim (result.x * length - x).abs() <= 1e-9 and (result.y * length - y).abs() <= 1e-9
+
+  if not (x.abs() <= 4000.0 and y.abs() <= 4000.0) { panic("a heading isn't a number") }
+  size = (x * x + y * y).sqrt()
   if size < 0.5 { panic("a heading has no direction") }
-  Point { x: start.x + cosine / size * length, y: start.y + sine / size * length }
+  Point { x: x / size, y: y / size }
+}
+
+// Someone who walks from `from` to `corner` finds `tip` at `length` from there, and `degrees` to
+// the right of straight on, to a thousandth of a millimeter.
+pub spec fn is_bent_by(from: Point, corner: Point, tip: Point, degrees: F64, length: F64) -> Bool {
+  is_turned_by(unit(corner.x - from.x, corner.y - from.y), direction(degrees), corner, tip, length)
+}
+
+spec fn is_turned_by(ahead: Point, bend: Point, corner: Point, tip: Point, length: F64) -> Bool {
+  (dx, dy) = (tip.x - corner.x, tip.y - corner.y)
+  (ahead.x * dx + ahead.y * dy - bend.x * length).abs() <= 0.001
+    and (ahead.x * dy - ahead.y * dx - bend.y * length).abs() <= 0.001
+}
+
+// The far end of a bar that's fused at `corner` to the one from `from`, with a bend in degrees.
+pub fn fuse(from: Point, corner: Point, degrees: F64, length: F64) -> Point {
+  require corner.is_nearby(), 40.0 <= length <= 500.0
+  claim are_apart_by(corner, result, length)
+  claim is_bent_by(from, corner, result, degrees, length)
+
+  veer(unit(corner.x - from.x, corner.y - from.y), direction(degrees), corner, length)
+}
+
+fn veer(ahead: Point, bend: Point, corner: Point, length: F64) -> Point {
+  require corner.is_nearby(), 40.0 <= length <= 500.0
+  proved require is_unit(ahead) and is_unit(bend)
+  claim are_apart_by(corner, result, length)
+  claim is_turned_by(ahead, bend, corner, result, length)
+
+  way = Point { x: ahead.x * bend.x - ahead.y * bend.y, y: ahead.y * bend.x + ahead.x * bend.y }
+  Point { x: corner.x + way.x * length, y: corner.y + way.y * length }
 }
 
 // Where a bar from `a` meets a bar from `b`. There are two such places, each the other's mirror

@@ -28,3 +28,9 @@ test "a bar extends along its heading" {
 }
 
 expect distance(extend(origin, 90.0, 50.0), Point { y: 50.0 }) < 1e-9
+
+test "a fused bar turns right by its bend, whichever way the first bar points" {
+  (heading, bend) = (F64(each(-4..=4)) * 45.0, each(0.0, 22.0, 70.0))
+  corner = polar(heading, 100.0)
+  expect distance(fuse(origin, corner, bend, 50.0), corner + polar(heading + bend, 50.0)) < 1e-9
+}

@@ -111,6 +111,7 @@ fn is_open(plan: Design, notch: Notch) -> Bool fails Refusal {
 pub fn Linkage.pose(self, notch: Int) -> Pose {
   claim solve(@design, notch.clamp(@back, @front)) is :fits(solved) and identical(result, solved)
   claim pose.is_true_to(result, @design)
+  claim pose.keeps_bends(result, @design)
   claim pose.is_unmirrored(result)
   claim pose.stays_in_tank(result)
   claim result.gape() >= 0.0

@@ -1,6 +1,6 @@
 // Where every pin is, for one angle of the swing arm.
 import ./design { Bar, Design, Pin }
-import ./geometry { Point, are_apart_by, distance, extend, meet, sidedness }
+import ./geometry { Point, are_apart_by, distance, extend, fuse, is_bent_by, meet, sidedness }
 
 pub const tank_width = 1200.0
 pub const tank_height = 720.0
@@ -48,6 +48,14 @@ pub spec fn is_true_to(pose: Pose, plan: Design) -> Bool {
     })
 }
 
+// The upper jaw is at the design's bend to the cheek bar, and the lower jaw to the lever.
+pub spec fn keeps_bends(pose: Pose, plan: Design) -> Bool {
+  (hinge, knuckle, heel) = (pose.joint(:hinge), pose.joint(:knuckle), pose.joint(:heel))
+  (upper_tip, lower_tip) = (pose.joint(:upper_tip), pose.joint(:lower_tip))
+  is_bent_by(hinge, knuckle, upper_tip, F64(plan.upper_bend), plan.length(:upper_jaw))
+    and is_bent_by(heel, hinge, lower_tip, F64(plan.lower_bend), plan.length(:lower_jaw))
+}
+
 // The knuckle and the heel are the two joints that have a mirror position. Each is on its own side
 // of the line from the hinge to its pivot.
 pub spec fn is_unmirrored(pose: Pose) -> Bool {
@@ -65,6 +73,7 @@ pub spec fn stays_in_tank(pose: Pose) -> Bool {
 // A pose is worked out afresh from the design, and never from the last pose, so nothing can drift.
 pub fn solve(plan: Design, notch: Notch) -> Fit {
   claim if result is :fits(pose) { is_true_to(pose, plan) and is_unmirrored(pose) }
+  claim if result is :fits(pose) { keeps_bends(pose, plan) }
   claim if result is :fits(pose) { stays_in_tank(pose) }
   claim if result is :jams(refusal) { refusal.notch == notch }
 
@@ -79,12 +88,10 @@ pub fn solve(plan: Design, notch: Notch) -> Fit {
     else return misfit(plan, :strut, :lever, distance(hinge, plan.place(:throat)), notch)
   if not is_in_tank(heel) { return hits_glass(:lever, notch) }
 
-  upper_heading = (knuckle - hinge).heading() + F64(plan.upper_bend)
-  upper_tip = extend(knuckle, upper_heading, plan.length(:upper_jaw))
+  upper_tip = fuse(hinge, knuckle, F64(plan.upper_bend), plan.length(:upper_jaw))
   if not is_in_tank(upper_tip) { return hits_glass(:upper_jaw, notch) }
 
-  lower_heading = (hinge - heel).heading() + F64(plan.lower_bend)
-  lower_tip = extend(hinge, lower_heading, plan.length(:lower_jaw))
+  lower_tip = fuse(heel, hinge, F64(plan.lower_bend), plan.length(:lower_jaw))
   if not is_in_tank(lower_tip) { return hits_glass(:lower_jaw, notch) }
 
   :fits(Pose { pivots: places(plan), joints: [hinge, knuckle, upper_tip, heel, lower_tip] })
