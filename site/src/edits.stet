@@ -8,27 +8,68 @@ import ./pose { Notch, Pose, Refusal }
 pub type Edit = move(Pin, to: Point, notch: Notch) | resize(Bar, Length) | load(Design)
 
 pub fn apply(before: Linkage, change: Edit) -> Linkage fails Refusal {
-  claim if succeeds and change is :load(plan) { identical(result.design, plan) }
-  claim if succeeds and change is :resize(resized, length) {
-    every bar: Bar {
-      result.design.bars[Int(bar)]
-        == if bar == resized { length } else { before.design.bars[Int(bar)] }
-    }
-  }
+  claim if succeeds { is_carried_out(change, result.design) }
+  claim if succeeds { leaves_the_rest(change, before.design, result.design) }
 
-  claim if succeeds and change is (:resize(_, _) | :move(:joint(_), _, _)) {
-    result.design.pivots == before.design.pivots
-  }
-
-  claim if succeeds and change is :move(:pivot(_), _, _) {
-    result.design.bars == before.design.bars
+  // An edit is refused only for a drag to a mirror position, or a design that can't be assembled.
+  claim if is_mirroring(before, change) { fails Refusal { fault: :mirrored, .. } }
+  claim if redraw(before, change) returns wanted {
+    succeeds == (assemble(wanted) succeeds)
+      and (if assemble(wanted) fails jam {
+        fails refusal and refusal == blame(jam, before.design, wanted)
+      })
   }
 
   plan = redraw(before, change)
   assemble(plan) catch refusal { fail blame(refusal, before.design, plan) }
 }
 
+spec fn is_carried_out(change: Edit, after: Design) -> Bool {
+  match change {
+    :move(:pivot(pivot), to, _) => after.pivots[Int(pivot)] == nearest_spot(to)
+    :move(:joint(_), _, _) => true  // Where a dragged joint ends up is left to the tests.
+    :resize(bar, length) => after.bars[Int(bar)] == length
+    :load(plan) => identical(after, plan)
+  }
+}
+
+spec fn leaves_the_rest(change: Edit, before: Design, after: Design) -> Bool {
+  if change is :load(_) { return true }
+  (every pivot: Pivot {
+    moves(change, :pivot(pivot)) or after.pivots[Int(pivot)] == before.pivots[Int(pivot)]
+  })
+    and (every bar: Bar {
+      recuts(change, bar) or after.bars[Int(bar)] == before.bars[Int(bar)]
+    })
+    and (moves(change, :joint(:upper_tip)) or after.upper_bend == before.upper_bend)
+    and (moves(change, :joint(:lower_tip)) or after.lower_bend == before.lower_bend)
+}
+
+spec fn moves(change: Edit, pin: Pin) -> Bool { change is :move(dragged, _, _) and dragged == pin }
+
+// A bar's length is changed by its slider, or by a drag of the joint that it carries.
+spec fn recuts(change: Edit, bar: Bar) -> Bool {
+  (change is :resize(resized, _) and resized == bar) or moves(change, bar.to)
+}
+
+// The knuckle or the heel is dragged onto the line from the hinge to its pivot, or across it.
+spec fn is_mirroring(before: Linkage, change: Edit) -> Bool {
+  match change {
+    :move(:joint(:knuckle), to, notch) => is_across(before.pose(notch), :snout, to)
+    :move(:joint(:heel), to, notch) => is_across(before.pose(notch), :throat, to)
+    else => false
+  }
+}
+
+spec fn is_across(held: Pose, pivot: Pivot, to: Point) -> Bool {
+  sidedness(held.joint(:hinge), held.pivot(pivot), to) <= 0.0
+}
+
 fn redraw(before: Linkage, change: Edit) -> Design fails Refusal {
+  claim if succeeds { is_carried_out(change, result) }
+  claim if succeeds { leaves_the_rest(change, before.design, result) }
+  claim fails == is_mirroring(before, change)
+
   var plan = before.design
   match change {
     :move(:pivot(pivot), to, _) => plan.pivots[Int(pivot)] = nearest_spot(to)
@@ -98,6 +139,21 @@ pub table partner(bar: Bar) -> Bar? {
 
 // When two bars can't meet, either could be called wrong. If only one was changed, it's that one.
 fn blame(refusal: Refusal, before: Design, after: Design) -> Refusal {
+  claim result.fault == refusal.fault and result.notch == refusal.notch
+  claim if refusal.fault is not (:stretched | :cramped) { result.bar == refusal.bar }
+  claim if refusal.fault is (:stretched | :cramped) {
+    every (link, arm) in [(Bar.hanger, Bar.cheek), (Bar.strut, Bar.lever)] {
+      if refusal.bar == link {
+        result.bar
+          == if is_recut(arm, before, after) and not is_recut(link, before, after) {
+            arm
+          } else {
+            link
+          }
+      }
+    }
+  }
+
   if refusal.fault is not (:stretched | :cramped) { return refusal }
   other = partner(refusal.bar) else return refusal
   is_untouched = before.length(refusal.bar) == after.length(refusal.bar)
@@ -106,6 +162,10 @@ fn blame(refusal: Refusal, before: Design, after: Design) -> Refusal {
   }
 
   refusal
+}
+
+spec fn is_recut(bar: Bar, before: Design, after: Design) -> Bool {
+  before.length(bar) != after.length(bar)
 }
 
 pub fn explain(refusal: Refusal) -> Text {

@@ -63,3 +63,22 @@ test "bars needn't reach past the point where the teeth meet" {
   after = moved(:pivot(:throat), 360.0, 460.0)
   expect after.shuts() and pose.solve(after.design, pose.last_notch) is :jams(_)
 }
+
+test "a fold, a crossing, a knock on the glass and a jam are each put into words" {
+  expect complaint(:move(:pivot(:throat), Point { x: 428.0, y: 230.0 }, upright))
+    == "The lower jaw would fold back into the throat."
+  expect complaint(:resize(:swing_arm, 70)) == "The lower jaw would pass through the upper jaw."
+  expect complaint(:resize(:upper_jaw, 410))
+    == "The upper jaw would hit the glass as the jaws shoot out."
+  expect complaint(:resize(:lever, 410))
+    == "The jaw lever would jam against the throat strut in mid-stroke."
+}
+
+test "any pin can be moved a little in any direction, and follows the pointer" {
+  (pin, heading) = (each(design.pins), F64(each(0..8)) * 45.0)
+  to = shark.pose(upright).at(pin) + geometry.polar(heading, 10.0)
+
+  // The hinge can only slide along the swing arm.
+  wanted = if pin == :joint(:hinge) { Point { x: 560.0, y: to.y } } else { to }
+  expect distance(moved(pin, to.x, to.y).pose(upright).at(pin), wanted) < 3.0
+}
