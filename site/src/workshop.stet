@@ -15,6 +15,8 @@ pub type Workshop {
   claim @history.max_steps == steps_remembered
 
 pub fn Workshop.new(first: Linkage) -> Workshop {
+  claim identical(result.shown, first) and not result.can_undo() and not result.can_redo()
+
   Workshop { shown: first, kept: first, history: undo.History.new(max_steps: steps_remembered) }
 }
 
@@ -24,6 +26,8 @@ pub fn Workshop.can_redo(self) -> Bool { not @is_trying() and @history.can_redo(
 
 // Each attempt starts again from the kept linkage, so rounding can't build up along a drag.
 pub fn Workshop.attempt(edit self, change: Edit) fails Refusal {
+  claim if edits.apply(old @kept, change) returns edited { succeeds and identical(@shown, edited) }
+  claim if edits.apply(old @kept, change) fails reason { fails refusal and refusal == reason }
   claim if fails { identical(self, old self) }
   claim identical(@kept, old @kept) and identical(@history, old @history)
 
@@ -42,17 +46,23 @@ pub fn Workshop.keep(edit self) {
 
 pub fn Workshop.abandon(edit self) {
   claim identical(@shown, old @kept) and identical(@history, old @history)
+  claim not @is_trying()
 
   @shown = @kept
 }
 
 pub fn Workshop.undo(edit self) {
+  claim if old @can_undo() { @can_redo() } else { identical(self, old self) }
+
   @keep()
   @history.undo(edit @kept)
   @shown = @kept
 }
 
 pub fn Workshop.redo(edit self) {
+  claim if old @can_redo() { @can_undo() } else { identical(@shown, old @shown) }
+  claim not @is_trying()
+
   @keep()
   @history.redo(edit @kept)
   @shown = @kept
@@ -67,6 +77,46 @@ pub proof fn undo_is_exact(before: Workshop) {
 
   claim identical(restored.shown.design, before.kept.design)
   claim identical(redone(restored).shown.design, before.shown.design)
+}
+
+// A second Undo shows what the first would have, if the last gesture had never been made.
+pub proof fn gestures_stack_up(before: Workshop) {
+  require before.shown != before.kept
+
+  claim identical(undone(undone(finished(before))).shown, undone(abandoned(before)).shown)
+}
+
+// After a run of Undos of any length, as many Redos bring back the design and all of its history.
+pub proof fn redo_retraces_undo(before: Workshop, steps: Size) {
+  require not before.is_trying(), can_undo_times(before, steps)
+
+  claim identical(redone_times(undone_times(before, steps), steps), before)
+
+  if steps > 0 { redo_retraces_undo(undone(before), steps - 1) }
+}
+
+pub proof fn undo_takes_back_redo(before: Workshop) {
+  require before.can_redo()
+
+  claim identical(undone(redone(before)), before)
+}
+
+spec fn can_undo_times(before: Workshop, steps: Size) -> Bool {
+  steps == 0 or (before.can_undo() and can_undo_times(undone(before), steps - 1))
+}
+
+spec fn undone_times(before: Workshop, steps: Size) -> Workshop {
+  if steps == 0 { before } else { undone_times(undone(before), steps - 1) }
+}
+
+spec fn redone_times(before: Workshop, steps: Size) -> Workshop {
+  if steps == 0 { before } else { redone(redone_times(before, steps - 1)) }
+}
+
+spec fn abandoned(before: Workshop) -> Workshop {
+  var after = before
+  after.abandon()
+  after
 }
 
 spec fn finished(before: Workshop) -> Workshop {

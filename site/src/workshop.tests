@@ -50,3 +50,37 @@ test "any run of edits, undos and redos matches a plain list of designs" (steps:
     expect shop.can_redo() == (at < versions.size - 1 and draft == versions[at])
   }
 }
+
+// A different design for each number. Only a peg moves, so they all fit.
+fn numbered(number: Size) -> Design {
+  samples.with_pivot(:return_peg, 200 + number % 100, 200 + number / 100)
+}
+
+test "Undo and Redo go through each of the last 1,000 steps, and no further" {
+  (made, oldest) = each((999, 0), (1000, 0), (1001, 1), (1002, 2))
+  var shop = Workshop(linkage.assemble(numbered(0)))
+  for number in 1..=made {
+    shop.attempt(:load(numbered(number)))
+    shop.keep()
+  }
+
+  // Neither a refused edit nor an abandoned one pushes out the oldest step.
+  expect shop.attempt(:resize(:hanger, 100)) fails Refusal { .. }
+  shop.keep()
+  shop.attempt(:resize(:hanger, 190))
+  shop.abandon()
+  shop.keep()
+
+  for number in reverse oldest..made {
+    shop.undo()
+    expect shop.shown.design == numbered(number) and shop.can_undo() == (number > oldest)
+  }
+
+  shop.undo()
+  expect shop.shown.design == numbered(oldest)
+
+  for number in oldest + 1..=made {
+    shop.redo()
+    expect shop.shown.design == numbered(number) and shop.can_redo() == (number < made)
+  }
+}
