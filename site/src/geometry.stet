@@ -116,6 +116,19 @@ fn veer(ahead: Point, bend: Point, corner: Point, length: F64) -> Point {
   Point { x: corner.x + way.x * length, y: corner.y + way.y * length }
 }
 
+// By the law of cosines, the bars reach each other at an angle whose cosine is within this bound.
+spec fn make_triangle(a: Point, a_length: F64, b: Point, b_length: F64, cosine: F64) -> Bool {
+  span = distance_squared(a, b)
+  span >= 400.0
+    and (a_length * a_length + b_length * b_length - span).abs()
+      <= 2.0 * cosine * a_length * b_length
+}
+
+// Their ends are 20 mm apart or more, and the bars would be at least 5.1° from lying in line.
+pub spec fn meet_easily(a: Point, a_length: F64, b: Point, b_length: F64) -> Bool {
+  make_triangle(a, a_length, b, b_length, 0.99604)
+}
+
 // Where a bar from `a` meets a bar from `b`. There are two such places, each the other's mirror
 // image, and this is always the one on the right of the line from `a` to `b`. It's none if the bars
 // don't reach each other, or lie so nearly in line that a real joint could slip through.
@@ -127,6 +140,10 @@ pub fn meet(a: Point, a_length: F64, b: Point, b_length: F64) -> Point? {
 
   claim if result is some(joint) { sidedness(a, b, joint) > 0.0 }
 
+  // Bars that can meet easily always do, and those within 4.9° of lying in line never do.
+  claim if meet_easily(a, a_length, b, b_length) { result is not none }
+  claim if result is not none { make_triangle(a, a_length, b, b_length, 0.9963) }
+
   (dx, dy) = (b.x - a.x, b.y - a.y)
   span = dx * dx + dy * dy
   if not (closest_ends * closest_ends <= span <= 1e6) { return none }
@@ -134,6 +151,7 @@ pub fn meet(a: Point, a_length: F64, b: Point, b_length: F64) -> Point? {
   // Both `along` and `aside` are fractions of the distance from `a` to `b`.
   along = (a_length * a_length - b_length * b_length + span) / (2.0 * span)
   aside_squared = a_length * a_length / span - along * along
+  proof sine_and_cosine(a_length, b_length, span)
   if aside_squared < 1e-5 { return none }
   aside = aside_squared.sqrt()
   if aside * span < least_bend * a_length * b_length { return none }
@@ -157,4 +175,33 @@ proof fn law_of_cosines(a: Point, a_length: F64, b: Point, b_length: F64, offset
 
   claim are_apart_by(a, joint, a_length) and are_apart_by(b, joint, b_length)
   claim sidedness(a, b, joint) > 0.0
+}
+
+// `meet` tests the sine of the angle between the bars, and the claims speak of its cosine.
+proof fn sine_and_cosine(a_length: F64, b_length: F64, span: F64) {
+  spec along = (a_length * a_length - b_length * b_length + span) / (2.0 * span)
+  spec aside_squared = a_length * a_length / span - along * along
+  spec excess = a_length * a_length + b_length * b_length - span
+  spec is_refused =
+    aside_squared < 1e-5 or aside_squared.sqrt() * span < least_bend * a_length * b_length
+
+  require 40.0 <= a_length <= 500.0, 40.0 <= b_length <= 500.0, 400.0 <= span <= 1e6
+
+  claim if is_refused { excess.abs() > 2.0 * 0.99604 * a_length * b_length }
+  claim if not is_refused { excess.abs() <= 2.0 * 0.9963 * a_length * b_length }
+
+  cosine = excess / (2.0 * a_length * b_length)
+  scale = span / (a_length * b_length)
+  sine_squared = aside_squared * scale * scale
+  prove (sine_squared + cosine * cosine - 1.0).abs() <= 1e-6
+  prove if cosine.abs() <= 1.0 { scale <= 27.1 }
+  if aside_squared < 1e-5 {
+    prove if cosine.abs() <= 1.0 { sine_squared <= 0.0076 }
+  } else {
+    sine = aside_squared.sqrt() * span / (a_length * b_length)
+    prove (sine * sine - sine_squared).abs() <= 1e-6
+    if is_refused { prove sine <= 0.08701 } else { prove sine >= 0.08699 }
+  }
+
+  if is_refused { prove cosine.abs() >= 0.9961 } else { prove cosine.abs() <= 0.99625 }
 }

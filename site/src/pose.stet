@@ -65,8 +65,31 @@ pub spec fn is_unmirrored(pose: Pose) -> Bool {
 
 // Both ends of every bar, and so all of it, are at least 15 mm from the glass. So are the pegs.
 pub spec fn stays_in_tank(pose: Pose) -> Bool {
-  every pin: Pin {
-    15.0 <= pose.at(pin).x <= 1185.0 and 15.0 <= pose.at(pin).y <= 705.0
+  every pin: Pin { is_clear(pose.at(pin)) }
+}
+
+spec fn is_clear(point: Point) -> Bool { 15.0 <= point.x <= 1185.0 and 15.0 <= point.y <= 705.0 }
+
+// The bar that's named really can't meet its partner, or really has its end against the glass.
+spec fn is_at_fault(plan: Design, refusal: Refusal) -> Bool {
+  hinge = hinge_at(plan, refusal.notch)
+  if not is_clear(hinge) {
+    return refusal.bar == :swing_arm and refusal.fault == :hits_glass
+  }
+
+  (cheek, snout, hanger) = (plan.length(:cheek), plan.place(:snout), plan.length(:hanger))
+  (lever, throat, strut) = (plan.length(:lever), plan.place(:throat), plan.length(:strut))
+  (knuckle, heel) = (meet(hinge, cheek, snout, hanger), meet(hinge, lever, throat, strut))
+  match (refusal.bar, refusal.fault) {
+    (:hanger, :stretched | :cramped) => not geometry.meet_easily(hinge, cheek, snout, hanger)
+    (:strut, :stretched | :cramped) => not geometry.meet_easily(hinge, lever, throat, strut)
+    (:cheek, :hits_glass) => knuckle is some(joint) and not is_clear(joint)
+    (:lever, :hits_glass) => heel is some(joint) and not is_clear(joint)
+    (:upper_jaw, :hits_glass) => knuckle is some(joint)
+      and not is_clear(fuse(hinge, joint, F64(plan.upper_bend), plan.length(:upper_jaw)))
+    (:lower_jaw, :hits_glass) => heel is some(joint)
+      and not is_clear(fuse(joint, hinge, F64(plan.lower_bend), plan.length(:lower_jaw)))
+    else => false
   }
 }
 
@@ -75,9 +98,9 @@ pub fn solve(plan: Design, notch: Notch) -> Fit {
   claim if result is :fits(pose) { is_true_to(pose, plan) and is_unmirrored(pose) }
   claim if result is :fits(pose) { keeps_bends(pose, plan) }
   claim if result is :fits(pose) { stays_in_tank(pose) }
-  claim if result is :jams(refusal) { refusal.notch == notch }
+  claim if result is :jams(refusal) { refusal.notch == notch and is_at_fault(plan, refusal) }
 
-  hinge = extend(plan.place(:ear), back_stop_heading - F64(notch) / 4.0, plan.length(:swing_arm))
+  hinge = hinge_at(plan, notch)
   if not is_in_tank(hinge) { return hits_glass(:swing_arm, notch) }
 
   knuckle = meet(hinge, plan.length(:cheek), plan.place(:snout), plan.length(:hanger))
@@ -95,6 +118,10 @@ pub fn solve(plan: Design, notch: Notch) -> Fit {
   if not is_in_tank(lower_tip) { return hits_glass(:lower_jaw, notch) }
 
   :fits(Pose { pivots: places(plan), joints: [hinge, knuckle, upper_tip, heel, lower_tip] })
+}
+
+fn hinge_at(plan: Design, notch: Notch) -> Point {
+  extend(plan.place(:ear), back_stop_heading - F64(notch) / 4.0, plan.length(:swing_arm))
 }
 
 fn places(plan: Design) -> [Point; 5] {
