@@ -8,9 +8,12 @@ pub fn read_point(text: Str) -> Point {
   Point { x: x.to_float() else panic("no x"), y: y?.to_float() else panic("no y") }
 }
 
+pub fn attribute_of(tab: BrowserTab, selector: Str, name: Str) -> Text {
+  tab.attribute(css(selector), name) else panic("that has no such attribute")
+}
+
 pub fn points_of(tab: BrowserTab, selector: Str) -> List<Point> {
-  points = tab.attribute(css(selector), "points") else panic("that has no points")
-  points.split(' ').list().map(read_point)
+  attribute_of(tab, selector, "points").split(' ').list().map(read_point)
 }
 
 pub fn ends_of(tab: BrowserTab, bar: Bar) -> List<Point> {
@@ -44,7 +47,7 @@ pub fn grab(tab: BrowserTab, x: F64, y: F64) {
 pub fn grab_ring(tab: BrowserTab) { grab(tab, 445.0, 622.0) }
 
 pub fn place_of(tab: BrowserTab, label: Str) -> Point {
-  transform = tab.attribute(css("[aria-label='{label}']"), "transform") else panic("no transform")
+  transform = attribute_of(tab, "[aria-label='{label}']", "transform")
   read_point(transform.replace("translate(", "").replace(")", ""))
 }
 

@@ -1,5 +1,5 @@
 polyline, .band { fill: none; stroke-linecap: round }
-.edge { stroke: #101d2e; stroke-width: 19; stroke-opacity: 0.75 }
+.edge { stroke: #101d2e; stroke-opacity: 0.75 }
 .core { stroke: var(--bone); stroke-width: 12 }
 .band { stroke: var(--band) }
 .band.slack { stroke-opacity: 0.7 }

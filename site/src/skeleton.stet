@@ -1,6 +1,7 @@
 // The bars, bands and teeth.
 import ./bands
 import ./design { Band, Bar }
+import ./flesh
 import ./geometry { Point, distance }
 import ./pose { Pose }
 import ./svg
@@ -11,7 +12,7 @@ pub view Cartilage(bar: Bar, now: Pose, is_lit: Bool, is_refused: Bool, ...g) {
   <g class="bar" class.lit={is_lit} class.refused={is_refused} data-bar={bar.name} ...>
     <title>{bar.label}</title>
     <polyline class="halo" points={ends}/>
-    <polyline class="edge" points={ends}/>
+    <polyline class="edge" points={ends} stroke-width={flesh.bar_width}/>
     <polyline class="core" points={ends}/>
     if is_refused { <polyline class="stripes" points={ends}/> }
   </g>
@@ -21,19 +22,20 @@ pub view Cartilage(bar: Bar, now: Pose, is_lit: Bool, is_refused: Bool, ...g) {
 pub view Ligament(band: Band, now: Pose) {
   (peg, joint) = (now.pivot(band.peg), now.joint(band.joint))
   stretch = bands.stretch(band, now)
-  girth = if band == :sling { 13.0 } else { 7.0 }
 
   <path
     class="band"
     class.slack={stretch < 0.0}
     data-band={band.name}
     transform={svg.along(peg, joint)}
-    d={wave(distance(peg, joint), 3.0 * max(-stretch, 0.0).sqrt())}
-    stroke-width={girth / (1.0 + 2.0 * max(stretch, 0.0) / band.slack)}
+    d={wave(distance(peg, joint), flesh.sway(stretch))}
+    stroke-width={flesh.girth(band, stretch)}
   />
 }
 
-fn wave(length: F64, height: F64) -> Text {
+fn wave(length: F64, sway: F64) -> Text {
+  // A curve gets only halfway to its control point.
+  height = 2.0 * sway
   var path = "M0,0 Q{svg.xy(Point { x: length / 10.0, y: height })} {(length / 5.0).to_fixed(2)},0"
   for crest in 2..=5 { path.add(" T{(length * F64(crest) / 5.0).to_fixed(2)},0") }
   path

@@ -1,5 +1,6 @@
 // The shark's skin, which is a fixed head and two pouches that stretch to wherever the jaws are.
 import ./design { Band, Bar }
+import ./flesh
 import ./geometry { Point, between }
 import ./pose { Pose }
 import ./svg { xy }
@@ -75,12 +76,12 @@ fn inside_of_mouth(now: Pose) -> Text {
 
 pub view Skin(now: Pose, opacity: F64) {
   // Each shape has a margin of flesh round it.
-  shapes: List<(Text, Int)> = [
-    (fin, 0),
-    (head, 0),
-    (upper_pouch(now), 17),
-    (lower_pouch(now), 17),
-    (sleeves(now), 17),
+  shapes: List<(Text, Text, F64)> = [
+    ("fin", fin, 0.0),
+    ("head", head, 0.0),
+    ("upper_pouch", upper_pouch(now), 17.0),
+    ("lower_pouch", lower_pouch(now), 17.0),
+    ("sleeves", sleeves(now), flesh.sleeve_radius),
   ]
 
   <linearGradient id="flesh" gradientUnits="userSpaceOnUse" x1="0" y1="90" x2="0" y2="620">
@@ -91,11 +92,17 @@ pub view Skin(now: Pose, opacity: F64) {
   <g class="skin" opacity={opacity}>
     <path class="mouth" d={inside_of_mouth(now)}/>
     // Every rim is drawn before any flesh, so only the outline of the whole animal is left.
-    for i, (shape, margin) in shapes key i {
-      <path class="rim" d={shape} stroke-width={2 * margin + 6}/>
+    for (name, shape, margin) in shapes key name {
+      <path class="rim" d={shape} stroke-width={2.0 * margin + 6.0}/>
     }
-    for i, (shape, margin) in shapes key i {
-      <path d={shape} stroke-width={2 * margin} fill="url(#flesh)" stroke="url(#flesh)"/>
+    for (name, shape, margin) in shapes key name {
+      <path
+        data-flesh={name}
+        d={shape}
+        stroke-width={2.0 * margin}
+        fill="url(#flesh)"
+        stroke="url(#flesh)"
+      />
     }
     <path class="crease" d={creases(now)}/>
     <Markings/>
