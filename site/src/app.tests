@@ -1,6 +1,6 @@
 import test_tabs { css, open_tab, role, wait }
 import ./geometry { Point }
-import ./reading { drawn_lengths, ends_of, goblin_lengths }
+import ./reading { drawn_design, drawn_lengths, ends_of, flaws, goblin_lengths }
 
 with test_tabs
 
@@ -40,12 +40,20 @@ test "on a phone the page fits, and the tank stays in sight while a slider is us
   expect tab.bounding_box(css("#tank")).y == 0.0
 }
 
-test "after any fiddling, the bars are drawn at the lengths that the sliders say" {
-  set_time_limit(120s)
+test "after any fiddling, the drawing has no flaw, and Redo takes back an Undo" {
+  set_time_limit(240s)
   tab = open_tab("/")
   tab.set_frame_rate(4)
   for _ in 0..12 {
     tab.run_random_steps(8)
     expect tab.texts(css(".length")) == drawn_lengths(tab).map(length => "{length} mm")
+    expect flaws(tab) == []
+    if tab.is_disabled("Undo") { continue }
+
+    latest = drawn_design(tab)
+    tab.click("Undo")
+    expect drawn_design(tab) != latest
+    tab.click("Redo")
+    expect drawn_design(tab) == latest
   }
 }

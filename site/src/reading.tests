@@ -1,6 +1,6 @@
 // Helps the page tests to read the drawing back, and to take hold of things in it.
 import test_tabs { BrowserTab, css }
-import ./design { Bar }
+import ./design { Bar, Design, Pivot, Spot }
 import ./geometry { Point, distance }
 
 pub fn read_point(text: Str) -> Point {
@@ -62,4 +62,58 @@ pub fn caption(tab: BrowserTab) -> Text { tab.texts(css(".caption")).join("") }
 
 pub fn marked_bars(tab: BrowserTab) -> List<Bar> {
   Bar.all.filter(bar => tab.count(css(".refused[data-bar={bar.name}]")) == 1)
+}
+
+// The whole design, measured from the drawing.
+pub fn drawn_design(tab: BrowserTab) -> Design {
+  var plan = design.goblin
+  for pivot in Pivot.all {
+    place = place_of(tab, pivot.label)
+    plan.pivots[Int(pivot)] = Spot { x: whole(place.x), y: whole(place.y) }
+  }
+
+  spans = Bar.all.map(bar => {
+    ends = ends_of(tab, bar)
+    ends[1] - ends[0]
+  })
+
+  for i, span in spans { plan.bars[i] = whole(span.length()) }
+  plan.upper_bend = whole(angle(spans[Int(Bar.cheek)], spans[Int(Bar.upper_jaw)]))
+  plan.lower_bend = whole(angle(spans[Int(Bar.lever)] * -1.0, spans[Int(Bar.lower_jaw)]))
+  plan
+}
+
+fn angle(from: Point, to: Point) -> F64 { geometry.turn(from.heading(), to.heading()) }
+
+fn whole(measured: F64) -> Int {
+  if not measured.is_near(measured.round(), 0.05) { panic("a measurement isn't a whole number") }
+  measured.round().to_int_clamped()
+}
+
+// What's wrong with the drawing, by the rules that hold for any design at any moment.
+pub fn flaws(tab: BrowserTab) -> List<Text> {
+  var found = List<Text>()
+  places = Map.of(design.pins, pin => (pin, place_of(tab, pin.label())))
+  sliders = tab.texts(css(".length"))
+  for bar in Bar.all {
+    (from, to) = (places[bar.from], places[bar.to])
+    if ends_of(tab, bar) != [from, to] { found.push("{bar.label} is off its pins") }
+    if sliders[Int(bar)] != "{distance(from, to).round_to(1)} mm" {
+      found.push("{bar.label} isn't as long as its slider says")
+    }
+  }
+
+  hinge = places[:joint(:hinge)]
+  for (joint, pivot) in [(design.Joint.knuckle, Pivot.snout), (:heel, :throat)] {
+    if angle(places[:pivot(pivot)] - hinge, places[:joint(joint)] - hinge) <= 0.0 {
+      found.push("{joint.label} is mirrored")
+    }
+  }
+
+  marked = tab.texts(css("label.refused > span:first-child"))
+  if marked != marked_bars(tab).map(bar => "{bar.label}") { found.push("The marks disagree") }
+  words = caption(tab)
+  named = Bar.all.filter(bar => words.starts_with("That won’t fit. The {bar.label.lower_ascii()} "))
+  if marked != named.map(bar => "{bar.label}") { found.push("The caption disagrees with the marks") }
+  found
 }

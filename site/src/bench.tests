@@ -1,0 +1,165 @@
+// Plays long random visits on the page, beside a plain list of the designs that it should show.
+import random
+import test_tabs { BrowserTab, open_tab, role, wait }
+import ./design { Bar, Pin, Pivot, goblin }
+import ./geometry { Point, distance }
+import ./linkage { Linkage, assemble }
+import ./reading { drawn_design, flaws, marked_bars, place_of }
+
+type Ending = lift | escape | undo
+
+type Step =
+  | slide(Bar, more: Int)
+  | nudge(Pin, Arrow)
+  | drag(Pivot, by: [Point; 2], Ending)
+  | choose(Species)
+  | undo
+  | redo
+  | snap
+
+table Arrow | x: F64 | y: F64 {
+  left      | -5.0   | 0.0
+  right     | 5.0    | 0.0
+  up        | 0.0    | -5.0
+  down      | 0.0    | 5.0
+}
+
+type Model { versions: List<Design> = [goblin], at: Int = 0, marked: List<Bar> = [] }
+
+fn Model.jaws(self) -> Linkage {
+  assemble(@versions[@at]) catch _ { panic("the model holds a design that doesn't fit") }
+}
+
+// What an edit makes of the design, or none if it's refused. `apply` has its own proofs and tests.
+fn Model.attempt(edit self, change: Edit) -> Design? {
+  @marked = []
+  after = edits.apply(@jaws(), change) catch problem {
+    @marked = [problem.bar]
+    return none
+  }
+
+  after.design
+}
+
+fn Model.keep(edit self, draft: Design?) {
+  plan = draft else return
+  if plan == @versions[@at] { return }
+  @versions.truncate(@at + 1)
+  @versions.push(plan)
+  @at += 1
+}
+
+fn Model.make(edit self, change: Edit) {
+  draft = @attempt(change)
+  @keep(draft)
+}
+
+// The swing arm turns a quarter of a degree for each notch, from a heading of 142°.
+fn drawn_notch(tab: BrowserTab) -> pose.Notch {
+  arm = reading.ends_of(tab, :swing_arm)
+  ((142.0 - (arm[1] - arm[0]).heading()) * 4.0).round().to_int_clamped()
+}
+
+fn take_step(tab: BrowserTab, edit model: Model, step: Step) {
+  shark = model.jaws()
+  match step {
+    :slide(bar, more) => {
+      length = (shark.design.bars[Int(bar)] + more).clamp(40, 420)
+      if length == shark.design.bars[Int(bar)] { return }
+      tab.type(role(:field, bar.label), "{length}")
+      model.make(:resize(bar, length))
+    }
+    :nudge(pin, arrow) => {
+      notch = drawn_notch(tab)
+      tab.press_in(pin.label(), arrow.name)
+      model.make(:move(pin, shark.pose(notch).at(pin) + Point { x: arrow.x, y: arrow.y }, notch))
+    }
+    :drag(pivot, shifts, ending) => drag(tab, edit model, pivot, shifts, ending)
+    :choose(kind) => {
+      tab.click(kind.label)
+      model.make(:load(species.design_of(kind)))
+    }
+    :undo => {
+      tab.press_in("Snap", "ctrl+z")
+      (model.at, model.marked) = (max(model.at - 1, 0), [])
+    }
+    :redo => {
+      tab.press_in("Snap", "ctrl+shift+z")
+      (model.at, model.marked) = (min(model.at + 1, model.versions.size - 1), [])
+    }
+    :snap => {
+      // This ends with the jaws in flight, so the next step interrupts them.
+      tab.click("Snap")
+      wait(1s)
+      model.marked = []
+    }
+  }
+}
+
+fn drag(tab: BrowserTab, edit model: Model, pivot: Pivot, shifts: [Point], ending: Ending) {
+  // A press might pick up another pin that's this close.
+  from = place_of(tab, pivot.label)
+  if design.pins.count(pin => distance(place_of(tab, pin.label()), from) < 30.0) > 1 { return }
+
+  reading.grab(tab, from.x, from.y)
+  var last_fit = model.jaws().design
+  for shift in shifts {
+    reading.move_to(tab, from.x + shift.x, from.y + shift.y)
+    last_fit = model.attempt(:move(:pivot(pivot), from + shift, 0)) else last_fit
+  }
+
+  if ending == :lift {
+    model.keep(last_fit)
+  } else {
+    tab.press(if ending == :escape { "escape" } else { "ctrl+z" })
+    model.marked = []
+    if ending == :undo and last_fit == model.jaws().design { model.at = max(model.at - 1, 0) }
+  }
+
+  tab.pointer_up()
+}
+
+fn random_steps(seed: u64, count: Int, has_drags: Bool) -> List<Step> {
+  var dice = random.new(seed), steps = List<Step>()
+  while steps.size < count {
+    match dice.below(if has_drags { 16 } else { 10 }) {
+      0..=2 => steps.push(:slide(Bar.all[dice.below(7)], dice.below(241) - 120))
+      3..=5 => steps.push(:nudge(design.pins[dice.below(10)], Arrow.all[dice.below(4)]))
+      6 => steps.push(:choose(Species.all[dice.below(4)]))
+      7 => steps.grow_by(1 + dice.below(4), :undo)
+      8 => steps.grow_by(1 + dice.below(3), :redo)
+      9 => steps.push(:snap)
+      else => {
+        near = Point { x: F64(dice.below(21) - 10), y: F64(dice.below(21) - 10) } * 2.0
+        steps.push(
+          :drag(Pivot.all[dice.below(5)], [near, near * 5.0], Ending.all[max(dice.below(5) - 2, 0)])
+        )
+      }
+    }
+  }
+
+  steps
+}
+
+test "through a long visit, the page shows the right design and marks the right bar"
+    with test_tabs {
+  set_time_limit(240s)
+
+  // Drags need Chromium, which is slower.
+  (seed, count, has_drags) = each((1, 150, false), (2, 150, false), (3, 50, true))
+  tab = open_tab("/")
+  tab.set_frame_rate(4)
+  tab.click("Strange jaws")
+  var model = Model {}, refusals = 0
+  for step in random_steps(u64(seed), count, has_drags) {
+    take_step(tab, edit model, step)
+    expect drawn_design(tab) == model.versions[model.at]
+    expect marked_bars(tab) == model.marked
+    expect flaws(tab) == []
+    expect tab.is_disabled("Undo") == (model.at == 0)
+    expect tab.is_disabled("Redo") == (model.at == model.versions.size - 1)
+    refusals += model.marked.size
+  }
+
+  expect refusals >= 3 and model.versions.size > 5
+}
