@@ -7,10 +7,16 @@ import ./hand
 // The bar whose slider is in use, which is lit up in the tank.
 pub var pointed: Bar? = none
 
+var last_slid: Bar? = none
+
 fn slide(bar: Bar, millimeters: Int) {
   length = Length.of(millimeters) else return
   hand.cancel()
   exhibit.relax()
+
+  // Another finger may still be on another slider, and this attempt would replace that one's.
+  if @last_slid != bar { bench.keep() }
+  @last_slid = bar
   bench.attempt(:resize(bar, length))
 }
 

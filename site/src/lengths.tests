@@ -48,3 +48,21 @@ test "a drag along a slider is one step, even if it ends on a length that's refu
   tab.click("Undo")
   expect drawn_lengths(tab) == goblin_lengths and tab.is_disabled("Undo")
 }
+
+test "two fingers on two sliders each change their own bar, and neither change is lost" {
+  tab = open_tab("/")
+  tab.finger_down(slider(:lower_jaw), 80.0, 8.0)
+  tab.finger_move(slider(:lower_jaw), 60.0, 8.0)
+  after_one = drawn_lengths(tab)
+  tab.finger_down(slider(:upper_jaw), 60.0, 8.0, finger: 2)
+  tab.finger_move(slider(:upper_jaw), 30.0, 8.0, finger: 2)
+  tab.finger_up(finger: 2)
+  tab.finger_up()
+  after_both = drawn_lengths(tab)
+  expect after_one[6] < 265.0 and after_both[6] == after_one[6] and after_both[3] < 130.0
+
+  tab.click("Undo")
+  expect drawn_lengths(tab) == after_one
+  tab.click("Undo")
+  expect drawn_lengths(tab) == goblin_lengths and tab.is_disabled("Undo")
+}
