@@ -1,4 +1,5 @@
 import test_tabs { css, open_tab, role, wait }
+import ./design
 import ./geometry { Point }
 import ./reading { drawn_design, drawn_lengths, ends_of, flaws, goblin_lengths }
 
@@ -44,7 +45,12 @@ test "after any fiddling, the drawing has no flaw, and Redo takes back an Undo" 
   set_time_limit(240s)
   tab = open_tab("/")
   tab.set_frame_rate(4)
-  for _ in 0..12 {
+  for round in 0..12 {
+    // The random steps seldom edit the design, so each round begins with a move and a refusal.
+    tab.press_in(design.pins[round % 10].label(), "left")
+    tab.type(role(:field, "Lower jaw"), "420")
+    expect reading.marked_bars(tab) == [:lower_jaw]
+
     tab.run_random_steps(8)
     expect tab.texts(css(".length")) == drawn_lengths(tab).map(length => "{length} mm")
     expect flaws(tab) == []
