@@ -140,10 +140,6 @@ pub fn meet(a: Point, a_length: F64, b: Point, b_length: F64) -> Point? {
 
   claim if result is some(joint) { sidedness(a, b, joint) > 0.0 }
 
-  // Bars that can meet easily always do, and those within 4.9° of lying in line never do.
-  claim if meet_easily(a, a_length, b, b_length) { result is not none }
-  claim if result is not none { make_triangle(a, a_length, b, b_length, 0.9963) }
-
   (dx, dy) = (b.x - a.x, b.y - a.y)
   span = dx * dx + dy * dy
   if not (closest_ends * closest_ends <= span <= 1e6) { return none }
@@ -151,7 +147,6 @@ pub fn meet(a: Point, a_length: F64, b: Point, b_length: F64) -> Point? {
   // Both `along` and `aside` are fractions of the distance from `a` to `b`.
   along = (a_length * a_length - b_length * b_length + span) / (2.0 * span)
   aside_squared = a_length * a_length / span - along * along
-  proof sine_and_cosine(a_length, b_length, span)
   if aside_squared < 1e-5 { return none }
   aside = aside_squared.sqrt()
   if aside * span < least_bend * a_length * b_length { return none }
@@ -175,6 +170,19 @@ proof fn law_of_cosines(a: Point, a_length: F64, b: Point, b_length: F64, offset
 
   claim are_apart_by(a, joint, a_length) and are_apart_by(b, joint, b_length)
   claim sidedness(a, b, joint) > 0.0
+}
+
+// Bars that can meet easily always do, and those within 4.9° of lying in line never do.
+pub proof fn bars_meet_at_an_angle(a: Point, a_length: F64, b: Point, b_length: F64) {
+  spec have_met = meet(a, a_length, b, b_length) is not none
+
+  require a.is_nearby(), b.is_nearby(), 40.0 <= a_length <= 500.0, 40.0 <= b_length <= 500.0
+
+  claim if meet_easily(a, a_length, b, b_length) { have_met }
+  claim if have_met { make_triangle(a, a_length, b, b_length, 0.9963) }
+
+  span = distance_squared(a, b)
+  if 400.0 <= span <= 1e6 { sine_and_cosine(a_length, b_length, span) }
 }
 
 // `meet` tests the sine of the angle between the bars, and the claims speak of its cosine.

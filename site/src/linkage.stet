@@ -78,16 +78,6 @@ pub fn assemble(plan: Design) -> Linkage fails Refusal {
 pub proof fn whatever_fits_is_accepted(fitting: Linkage) {
   claim assemble(fitting.design) never fails
   claim if assemble(fitting.design) returns found { identical(found, fitting) }
-
-  if assemble(fitting.design) fails refusal {
-    prove fitting.back - 1 <= refusal.notch <= fitting.front + 1
-    prove opens(fitting.design, refusal.notch) or teeth_cross(fitting.design, refusal.notch)
-    prove opens(fitting.design, middle_notch) and is_deserved(fitting.design, refusal)
-  }
-
-  if assemble(fitting.design) returns found {
-    prove found.back == fitting.back and found.front == fitting.front
-  }
 }
 
 fn is_open(plan: Design, notch: Notch) -> Bool fails Refusal {

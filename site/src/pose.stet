@@ -1,6 +1,8 @@
 // Where every pin is, for one angle of the swing arm.
 import ./design { Bar, Design, Pin }
-import ./geometry { Point, are_apart_by, distance, extend, fuse, is_bent_by, meet, sidedness }
+import ./geometry {
+  Point, are_apart_by, bars_meet_at_an_angle, distance, extend, fuse, is_bent_by, meet, sidedness,
+}
 
 pub const tank_width = 1200.0
 pub const tank_height = 720.0
@@ -103,10 +105,12 @@ pub fn solve(plan: Design, notch: Notch) -> Fit {
   hinge = hinge_at(plan, notch)
   if not is_in_tank(hinge) { return hits_glass(:swing_arm, notch) }
 
+  proof bars_meet_at_an_angle(hinge, plan.length(:cheek), plan.place(:snout), plan.length(:hanger))
   knuckle = meet(hinge, plan.length(:cheek), plan.place(:snout), plan.length(:hanger))
     else return misfit(plan, :hanger, :cheek, distance(hinge, plan.place(:snout)), notch)
   if not is_in_tank(knuckle) { return hits_glass(:cheek, notch) }
 
+  proof bars_meet_at_an_angle(hinge, plan.length(:lever), plan.place(:throat), plan.length(:strut))
   heel = meet(hinge, plan.length(:lever), plan.place(:throat), plan.length(:strut))
     else return misfit(plan, :strut, :lever, distance(hinge, plan.place(:throat)), notch)
   if not is_in_tank(heel) { return hits_glass(:lever, notch) }

@@ -114,6 +114,9 @@ pub fn flaws(tab: BrowserTab) -> List<Text> {
   if marked != marked_bars(tab).map(bar => "{bar.label}") { found.push("The marks disagree") }
   words = caption(tab)
   named = Bar.all.filter(bar => words.starts_with("That won’t fit. The {bar.label.lower_ascii()} "))
-  if marked != named.map(bar => "{bar.label}") { found.push("The caption disagrees with the marks") }
+  if marked != named.map(bar => "{bar.label}") {
+    found.push("The caption disagrees with the marks")
+  }
+
   found
 }
