@@ -17,17 +17,39 @@ A museum exhibit in a web page: a see-through goblin shark whose jaws are a slin
 
 The swing arm turns in quarter degrees, called notches, and the jaws are only ever drawn at a notch. Each pose is worked out afresh from the design.
 
-**Bars keep their lengths.** Proved: in every pose of every accepted design, each pivot is in its place and each bar is within a thousandth of a millimeter of its length, rounding included.
+**Bars keep their lengths.**
+- Proved: in every pose of every accepted design, each pivot is in its place, each bar is within a thousandth of a millimeter of its length, and each jaw keeps its bend. That includes rounding.
+- Only tested: that a notch or a bend is the number of degrees that it says, since no proof looks inside a sine or a cosine.
 
-**The linkage never jumps to its mirror position.** Proved: the two joints that have one, the knuckle and the heel, are on the same side of their two bars’ ends in every pose of every accepted design, and a snap is worked out for every notch on its way. Only tested: those bars stay about 5° from lying in line, and dragging a joint across that line is refused.
+**The linkage never jumps to its mirror position.**
+- Proved: the two joints that have one, the knuckle and the heel, are on the same side of their two bars’ ends in every pose of every accepted design. Dragging either across that line is refused. A snap is worked out for every notch on its way.
+- Proved of the function that joins two bars: it refuses any that would be within 4.9° of lying in line.
 
-**An edit that can’t be assembled is refused, with the offending bar marked.** A design has to fit through its whole stroke, which runs between the stops or until the teeth meet. It also has to stay in the tank. Proved: an accepted design fits at every notch of its stroke, and a refused edit changes neither the design nor its history. Only tested: that good designs are accepted, and which bar is marked. Of two bars that can’t meet, it’s the one that was changed, or else the one on the pivot. A drag that goes too far stays where it last fitted.
+**The stroke runs between the stops, or until the teeth meet.**
+- Proved: an accepted design fits at every notch of its stroke, with every pin at least 15 mm from the glass. The stroke ends short of a stop only where one more notch would cross the teeth. The jaws are said to shut just when that happens at the front.
+- Only tested: measuring the gape, by which the teeth are judged to have crossed.
 
-**Undo restores exactly the previous bars and pivots.** A whole drag is one step, and the last 1,000 steps are kept. Proved: whatever came before, Undo after a change gives back the design from before it, and Redo the one from after it. Only tested, against a plain list of designs: longer runs of Undo and Redo.
+**An edit that can’t be assembled is refused, with the offending bar marked.** Of two bars that can’t meet, that’s the one that was changed, or else the one on the pivot. A drag that goes too far stays where it last fitted.
+- Proved: a refused edit changes neither the design nor its history.
+- Proved: a design that fits through its stroke is accepted. A design is refused only at a notch that the swing arm would reach, where the bar that’s named can’t meet its partner, hits the glass, or is a lower jaw that’s crossed in mid-stroke or folds back. Two bars that reach each other always meet, if their other ends are 20 mm apart and they’re 5.1° from lying in line. The choice between the two is proved too.
+- Only tested: the words of a refusal, including whether it says “couldn’t reach” or “would jam”, and which bar is marked for a drag to a mirror position.
 
-It’s also proved that a slider’s edit changes no other bar and no pivot, and that moving a pivot changes no bar.
+**An edit changes only what it names.**
+- Proved: a slider sets its own bar’s length, and moving a pivot changes only that pivot. Dragging a joint changes only the bars that end there, and for the teeth, their own jaw’s bend. An accepted edit becomes the design on show.
+- Only tested: that a dragged pivot or joint ends up at the pointer.
 
-The proofs are about the model, and about calls that return. That the page draws that model and sends it the right edits is only tested, and so are the bands, the speeds, the trail, the sponge, the links and that every dare can be won. The skin’s shape has only been looked at.
+**Undo restores exactly the previous bars and pivots.** A whole drag is one step, and the last 1,000 steps are kept. If two fingers are on two sliders, a step ends each time that the other one moves.
+- Proved, whatever came before: Undo after a change gives back the design from before it, and Redo the one from after it. A second Undo gives what the first would have without that change. After a run of Undos of any length, as many Redos bring back the design and its whole history.
+- Only tested: the designs that the third and later Undos show, and that the 1,000th is the last. extra/undo keeps its list private, so a claim here can’t name it. The tests compare it with a plain list, and walk through histories of 999 to 1,002 steps.
+
+**The skin covers the bars and the bands.** Each has a sleeve of skin, wherever it goes.
+- Proved: a sleeve is wider than a bar, and than a band with its waves, however slack it is.
+- Only tested: that each is drawn inside a sleeve. That’s read back from the drawing during a snap, for each species, for pegs in odd places and for generated designs.
+- Only looked at: the shape of the head and the pouches, and the styles.
+
+The proofs are about the model, and about calls that return. That the model never panics is only tested, and so are the bands’ pull, the speeds, the trail, the sponge, the links and that every dare can be won.
+
+That the page draws the model and sends it the right edits is only tested too. Three random visits compare it with a plain list of designs. After each step they read back the pivots, the lengths, the bends, the side that each joint is on, the marked bar, and whether Undo and Redo are offered.
 
 ## What the model leaves out
 
@@ -37,7 +59,7 @@ It’s a flat toy, and not anatomy. The masses and bands were chosen to give the
 
 | Part | Files |
 |-|-|
-| The rules | geometry, design, pose, linkage, edits, workshop |
+| The rules | geometry, design, pose, linkage, edits, workshop, flesh |
 | The rest of the model | bands, snap, motion, bite, dares, species, recipe |
 | State and input | bench (the design), exhibit (the moving jaws), prey, hand, commands, sharing |
 | The picture | tank, water, skin, skeleton, pins, ring, trail, sponge, svg |
