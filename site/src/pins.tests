@@ -1,4 +1,4 @@
-import test_tabs { open_tab, wait }
+import test_tabs { css, open_tab, role, wait }
 import ./reading {
   caption, carry, drawn_lengths, ends_of, goblin_lengths, marked_bars, move_to, place_of,
 }
@@ -85,4 +85,18 @@ test "a dragged joint recuts just the bars that hold it" {
   carry(tab, "Jaw hinge", 0.0, 10.0)
   tab.pointer_up()
   expect drawn_lengths(tab) == [185.0] + goblin_lengths[1..]
+}
+
+test "a pivot stays where it was dragged when a second finger moves a slider" {
+  tab = open_tab("/")
+  tab.finger_down(css("#tank"), 830.0, 200.0)
+  tab.finger_move(css("#tank"), 900.0, 200.0)
+  tab.finger_down(role(:field, "Lower jaw"), 80.0, 8.0, finger: 2)
+  tab.finger_move(role(:field, "Lower jaw"), 60.0, 8.0, finger: 2)
+  tab.finger_up(finger: 2)
+  tab.finger_up()
+  expect place_of(tab, "Sling peg").x == 900.0 and drawn_lengths(tab)[6] < 265.0
+
+  tab.click("Undo")
+  expect place_of(tab, "Sling peg").x == 900.0 and drawn_lengths(tab) == goblin_lengths
 }
