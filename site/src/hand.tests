@@ -1,0 +1,57 @@
+// Does everything else that the page offers in the middle of a drag.
+import test_tabs { BoundingBox, BrowserTab, css, open_tab }
+import ./commands
+import ./reading { carry, place_of }
+
+with test_tabs
+
+// The controls are found on the page, so one that's added later is tried too.
+table Area | topic: Str     | controls: Str {
+  page     | "Dares"        | "button:not([role=tabpanel] *), input"
+  dares    | "Dares"        | "[role=tabpanel] button"
+  species  | "Strange jaws" | "[role=tabpanel] button"
+}
+
+fn controls_in(tab: BrowserTab, area: Area) -> List<BoundingBox> {
+  tab.click(area.topic)
+  tab.bounding_boxes(css(area.controls))
+}
+
+// This is off the middle of a slider, where most lengths would be refused.
+fn put_finger_on(tab: BrowserTab, control: BoundingBox) {
+  tab.finger_down(css("html"), control.x + control.width * 0.3, control.y + control.height / 2.0)
+}
+
+// A peg fits anywhere, so no drag of it is refused.
+fn peg(tab: BrowserTab) -> Point { place_of(tab, "Return peg") }
+
+fn can_get_back(tab: BrowserTab, place: Point) -> Bool {
+  for keys in ["ctrl+shift+z", "ctrl+z"] {
+    if peg(tab) != place { tab.press(keys) }
+  }
+
+  peg(tab) == place
+}
+
+test "no key but Escape loses a drag" {
+  command = each(commands.all)
+  tab = open_tab("/")
+  carry(tab, "Return peg", 0.0, 40.0)
+  tab.press(command.keys.replace("mod", "ctrl"))
+  tab.pointer_up()
+  expect can_get_back(tab, Point { x: 220.0, y: 410.0 }) == (command.id != :cancel)
+}
+
+test "no control that a finger touches loses a drag" {
+  set_time_limit(240s)
+  tab = open_tab("/")
+  tab.set_frame_rate(4)
+  for control in controls_in(tab, each(Area.all)) {
+    wanted = peg(tab) + Point { y: 5.0 }
+    carry(tab, "Return peg", 0.0, 5.0)
+    put_finger_on(tab, control)
+    tab.finger_up()
+    tab.pointer_up()
+    expect can_get_back(tab, wanted)
+  }
+}
