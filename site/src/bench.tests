@@ -108,12 +108,16 @@ fn drag(tab: BrowserTab, edit model: Model, pivot: Pivot, shifts: [Point], endin
     last_fit = model.attempt(:move(:pivot(pivot), from + shift, 0)) else last_fit
   }
 
-  if ending == :lift {
-    model.keep(last_fit)
-  } else {
-    tab.press(if ending == :escape { "escape" } else { "ctrl+z" })
+  if ending == :escape {
+    tab.press("escape")
     model.marked = []
-    if ending == :undo and last_fit == model.jaws().design { model.at = max(model.at - 1, 0) }
+  } else {
+    model.keep(last_fit)
+  }
+
+  if ending == :undo {
+    tab.press("ctrl+z")
+    (model.at, model.marked) = (max(model.at - 1, 0), [])
   }
 
   tab.pointer_up()

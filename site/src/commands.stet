@@ -14,12 +14,10 @@ pub const all: List<Command<Name>> = [
 ]
 
 pub fn run(name: Name) {
-  // In the middle of a drag, it's that drag which Undo takes back.
-  was_dragging = hand.holding is not none and bench.shop.is_trying()
-  hand.cancel()
+  if name == :cancel { hand.cancel() } else { hand.finish() }
   match name {
     :snap => exhibit.pull_and_release()
-    :undo if not was_dragging => {
+    :undo => {
       exhibit.relax()
       bench.undo()
     }
@@ -27,6 +25,6 @@ pub fn run(name: Name) {
       exhibit.relax()
       bench.redo()
     }
-    else => {}
+    :cancel => {}
   }
 }

@@ -7,7 +7,7 @@ import ./hand
 import ./prey
 
 fn choose(dare: Dare) {
-  hand.cancel()
+  hand.finish()
   bench.forget_refusal()
   exhibit.relax()
   prey.take_on(dare)

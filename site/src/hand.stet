@@ -59,6 +59,13 @@ pub fn lose(event: PointerEvent) {
   if gripped_by(event) is not none { cancel() }
 }
 
+// Ends a gesture where it has got to, so that something else can begin.
+pub fn finish() {
+  if @grip is not none { exhibit.relax() }
+  (@grip, @reaching) = (none, none)
+  bench.keep()
+}
+
 // Ends a gesture as if it had never begun.
 pub fn cancel() {
   held = @grip else return
@@ -70,9 +77,8 @@ pub fn cancel() {
 
 // Makes an edit that isn't a drag, as one step to undo.
 pub fn make(change: Edit) {
-  cancel()
+  finish()
   exhibit.relax()
-  bench.keep()
   bench.attempt(change)
   bench.keep()
 }

@@ -11,11 +11,10 @@ var last_slid: Bar? = none
 
 fn slide(bar: Bar, millimeters: Int) {
   length = Length.of(millimeters) else return
-  hand.cancel()
-  exhibit.relax()
 
-  // Another finger may still be on another slider, and this attempt would replace that one's.
-  if @last_slid != bar { bench.keep() }
+  // Another finger may still be on a pin or another slider, and this attempt would replace its own.
+  if hand.holding is not none or @last_slid != bar { hand.finish() }
+  exhibit.relax()
   @last_slid = bar
   bench.attempt(:resize(bar, length))
 }
