@@ -100,3 +100,18 @@ test "a pivot stays where it was dragged when a second finger moves a slider" {
   tab.click("Undo")
   expect place_of(tab, "Sling peg").x == 900.0 and drawn_lengths(tab) == goblin_lengths
 }
+
+test "a dragged pivot stays under its finger when another finger leaves a slider" {
+  tab = open_tab("/")
+  tab.finger_down(role(:field, "Lower jaw"), 80.0, 8.0, finger: 2)
+  tab.finger_move(role(:field, "Lower jaw"), 60.0, 8.0, finger: 2)
+  tab.finger_down(css("#tank"), 830.0, 200.0)
+  tab.finger_move(css("#tank"), 900.0, 200.0)
+  tab.finger_up(finger: 2)
+  tab.finger_move(css("#tank"), 910.0, 200.0)
+  tab.finger_up()
+  expect place_of(tab, "Sling peg").x == 910.0
+
+  tab.click("Undo")
+  expect place_of(tab, "Sling peg").x == 830.0 and drawn_lengths(tab)[6] < 265.0
+}
