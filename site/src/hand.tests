@@ -1,7 +1,7 @@
 // Does everything else that the page offers in the middle of a drag.
 import test_tabs { BoundingBox, BrowserTab, css, open_tab }
 import ./commands
-import ./reading { carry, place_of }
+import ./reading { carry, move_to, place_of }
 
 with test_tabs
 
@@ -53,5 +53,26 @@ test "no control that a finger touches loses a drag" {
     tab.finger_up()
     tab.pointer_up()
     expect can_get_back(tab, wanted)
+  }
+}
+
+test "whichever control a finger leaves, a drag either ends or goes on as one step" {
+  set_time_limit(240s)
+  tab = open_tab("/")
+  tab.set_frame_rate(4)
+  for control in controls_in(tab, each(Area.all)) {
+    put_finger_on(tab, control)
+    from = peg(tab)
+    carry(tab, "Return peg", 0.0, 5.0)
+    tab.finger_up()
+    left_at = peg(tab)
+    wanted = from + Point { x: 5.0, y: 5.0 }
+    move_to(tab, wanted.x, wanted.y)
+    tab.pointer_up()
+    if peg(tab) == left_at { continue }
+
+    expect peg(tab) == wanted
+    tab.press("ctrl+z")
+    expect peg(tab) == from
   }
 }
