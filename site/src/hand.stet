@@ -1,6 +1,6 @@
-// Turns a pointer's presses and moves in the tank into changes to the exhibit.
+// Turns gestures into changes to the exhibit. There's one at a time, in the tank or on a slider.
 import ./bench
-import ./design { Bar, Pin }
+import ./design { Bar, Length, Pin }
 import ./edits { Edit }
 import ./exhibit
 import ./geometry { Point }
@@ -13,6 +13,9 @@ pub type Thing = ring | bar(Bar) | pin(Pin) | sponge(taken_from: Point)
 data Grip { thing: Thing, pointer: Int, from: Point, notch: pose.Notch }
 
 var grip: Grip? = none
+
+// The bar whose slider is being dragged.
+var sliding: Bar? = none
 
 // A thing hears a press before the tank does, but only the tank can say where the press was.
 var touched: Thing? = none
@@ -27,7 +30,7 @@ pub fn touch(thing: Thing) { @touched = thing }
 pub fn press(event: PointerEvent) {
   thing = @touched.take() else return
   if @grip is not none or event.button != 0 { return }
-  bench.keep()
+  finish()
   bench.forget_refusal()
   exhibit.hold()
   @grip = Grip { thing, pointer: event.id, from: locate(event), notch: exhibit.notch }
@@ -62,17 +65,30 @@ pub fn lose(event: PointerEvent) {
 // Ends a gesture where it has got to, so that something else can begin.
 pub fn finish() {
   if @grip is not none { exhibit.relax() }
-  (@grip, @reaching) = (none, none)
+  (@grip, @reaching, @sliding) = (none, none, none)
   bench.keep()
 }
 
-// Ends a gesture as if it had never begun.
+// Ends a drag in the tank as if it had never begun.
 pub fn cancel() {
   held = @grip else return
   if held.thing is :sponge(taken_from) { prey.move_to(taken_from) }
   (@grip, @reaching) = (none, none)
   bench.abandon()
   exhibit.relax()
+}
+
+pub fn slide(bar: Bar, length: Length) {
+  // Another finger may still be on a pin or another slider, and this attempt would replace its own.
+  if @sliding != bar { finish() }
+  @sliding = bar
+  exhibit.relax()
+  bench.attempt(:resize(bar, length))
+}
+
+// Another finger may have begun a gesture since this slider last moved, and that one goes on.
+pub fn leave_slider(bar: Bar) {
+  if @sliding == bar { finish() }
 }
 
 // Makes an edit that isn't a drag, as one step to undo.

@@ -1,23 +1,10 @@
 // A slider for the length of each bar.
 import ./bench
 import ./design { Bar, Length }
-import ./exhibit
 import ./hand
 
 // The bar whose slider is in use, which is lit up in the tank.
 pub var pointed: Bar? = none
-
-var last_slid: Bar? = none
-
-fn slide(bar: Bar, millimeters: Int) {
-  length = Length.of(millimeters) else return
-
-  // Another finger may still be on a pin or another slider, and this attempt would replace its own.
-  if hand.holding is not none or @last_slid != bar { hand.finish() }
-  exhibit.relax()
-  @last_slid = bar
-  bench.attempt(:resize(bar, length))
-}
 
 pub view Lengths() {
   <section>
@@ -43,10 +30,10 @@ view Slider(bar: Bar) {
       min={design.shortest}
       max={design.longest}
       value={length}
-      on.input={slide(bar, value)}
-      on.change={bench.keep()}
-      on.pointerup={bench.keep()}
-      on.pointercancel={bench.keep()}
+      on.input={if Length.of(value) is some(wanted) { hand.slide(bar, wanted) }}
+      on.change={hand.leave_slider(bar)}
+      on.pointerup={hand.leave_slider(bar)}
+      on.pointercancel={hand.leave_slider(bar)}
       on.focus={@pointed = bar}
       on.blur={@pointed = none}
     />
