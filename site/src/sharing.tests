@@ -1,5 +1,5 @@
 import test_tabs { open_tab, role, wait }
-import ./reading { drawn_lengths, goblin_lengths, marked_bars }
+import ./reading { drawn_lengths, goblin_lengths, marked_bars, place_of }
 import ./samples { with_bar }
 
 with test_tabs
@@ -10,6 +10,17 @@ test "a design survives a reload, with nothing to undo" {
   wait(1s)
   tab.reload()
   expect drawn_lengths(tab)[1] == 210.0 and tab.is_disabled("Undo")
+}
+
+test "a reload straight after a run of key presses keeps them all" {
+  tab = open_tab("/")
+  for _ in 0..20 {
+    wait(200ms)
+    tab.press_in("Sling peg", "right")
+  }
+
+  tab.reload()
+  expect place_of(tab, "Sling peg").x == 930.0
 }
 
 test "an edit that was undone doesn't come back with a reload" {
