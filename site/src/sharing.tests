@@ -1,4 +1,4 @@
-import test_tabs { open_tab, role, wait }
+import test_tabs { BrowserTab, open_tab, role, wait }
 import ./reading { drawn_lengths, goblin_lengths, marked_bars, place_of }
 import ./samples { with_bar }
 
@@ -53,4 +53,44 @@ test "a damaged link says so" {
   tab = open_tab("/?jaws=560-190")
   expect tab.is_visible("That link is damaged, so here is the goblin shark.")
   expect drawn_lengths(tab) == goblin_lengths
+}
+
+// Each of these gives a design that hasn't been seen before.
+fn slide_to(tab: BrowserTab, step: Int) { tab.type(role(:field, "Lower jaw"), "{100 + step}") }
+
+// Which of those steps the address holds.
+fn step_in_address(tab: BrowserTab) -> Int {
+  plan = recipe.parse(tab.address().cut('=').1 else "") else return 0
+  plan.bars[Int(design.Bar.lower_jaw)] - 100
+}
+
+test "the address holds each edit at once, in a short burst or at a steady pace" {
+  (pause, count) = each((0ms, 10), (100ms, 15), (290ms, 30), (500ms, 60))
+  tab = open_tab("/")
+  tab.set_frame_rate(4)
+  for step in 1..=count {
+    slide_to(tab, step)
+    tab.press("enter")
+    expect step_in_address(tab) == step
+    wait(pause)
+  }
+}
+
+// Safari refuses more than 100 changes in 30 seconds.
+test "under a held key the address is at most half a second behind, and doesn't change too often" {
+  set_time_limit(120s)
+  tab = open_tab("/")
+  tab.set_frame_rate(4)
+  var seen = Set<Int>()
+  for step in 1..=240 {
+    slide_to(tab, step)
+    tab.press("enter")
+    wait(125ms)
+    seen.add(step_in_address(tab))
+    expect step - step_in_address(tab) < 4
+  }
+
+  expect seen.size <= 100
+  wait(500ms)
+  expect step_in_address(tab) == 240
 }
