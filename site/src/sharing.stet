@@ -7,16 +7,30 @@ import ./bench
 import ./design
 import ./recipe
 
+// Browsers limit how often the address may change, and a held key makes many edits. So each change
+// uses up some time, and one has to wait only if they've run too far ahead of the clock.
+const time_per_change = 400ms
+const greatest_lead = 8s
+var used_until = Clock.monotonic()
+
+var has_read_link = false
+
+task open_link {
+  if router.query("jaws") is some(text) { open_recipe(text) }
+  @has_read_link = true
+}
+
 task follow_design {
+  run while @has_read_link
   restart on bench.shop.kept
 
-  // Browsers limit how often the address may change, and a held key makes many edits.
-  await sleep(300ms)
+  lead = @used_until - Clock.monotonic()
+  if lead > greatest_lead { await sleep(lead - greatest_lead) }
+  @used_until = max(@used_until, Clock.monotonic()) + time_per_change
   write_address()
 }
 
-task open_link {
-  text = router.query("jaws") else return
+fn open_recipe(text: Str) {
   plan = recipe.parse(text) else {
     toasts.show("That link is damaged, so here is the goblin shark.", kind: :warning)
     return
