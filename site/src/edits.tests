@@ -82,3 +82,8 @@ test "any pin can be moved a little in any direction, and follows the pointer" {
   wanted = if pin == :joint(:hinge) { Point { x: 560.0, y: to.y } } else { to }
   expect distance(moved(pin, to.x, to.y).pose(upright).at(pin), wanted) < 3.0
 }
+
+test "the hinge doesn't sink when it's dragged sideways, or up past its pivot" {
+  expect moved(:joint(:hinge), 640.0, 365.0) == shark
+  expect moved(:joint(:hinge), 560.0, 5.0) fails Refusal { .. }
+}
