@@ -1,4 +1,5 @@
 import ./samples { Nudge, with_bar, with_pivot }
+import ./species
 
 const shark = assemble(design.goblin) catch _ { panic("the goblin shark should fit") }
 
@@ -86,4 +87,20 @@ test "any pin can be moved a little in any direction, and follows the pointer" {
 test "the hinge doesn't sink when it's dragged sideways, or up past its pivot" {
   expect moved(:joint(:hinge), 640.0, 365.0) == shark
   expect moved(:joint(:hinge), 560.0, 5.0) fails Refusal { .. }
+}
+
+type Column = Int where 0 <= it <= 1200
+type Row = Int where 0 <= it <= 720
+
+// These joints can't go everywhere, so they may fall short of the pointer.
+test "the hinge and the teeth never move away from the pointer" (places: [(Column, Row); 20]) {
+  jaws = each(species.Species.all).jaws()
+  joint = each(Joint.hinge, Joint.upper_tip, Joint.lower_tip)
+  notch = linkage.middle_notch
+  for (x, y) in places {
+    to = Point { x: F64(x), y: F64(y) }
+    after = apply(jaws, :move(:joint(joint), to, notch)) catch _ { continue }
+    expect distance(after.pose(notch).joint(joint), to)
+      <= distance(jaws.pose(notch).joint(joint), to) + 0.01
+  }
 }
