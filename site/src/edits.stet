@@ -85,16 +85,18 @@ fn redraw(before: Linkage, change: Edit) -> Design fails Refusal {
 fn move_joint(edit plan: Design, held: Pose, joint: Joint, to: Point, notch: Notch) fails Refusal {
   hinge = held.joint(:hinge)
   match joint {
-    :hinge => recut(edit plan, held, :swing_arm, to)
+    :hinge => recut_along(edit plan, held, :swing_arm, (hinge - held.pivot(:ear)).heading(), to)
     :knuckle => move_elbow(edit plan, held, :hanger, :cheek, to, notch)
     :heel => move_elbow(edit plan, held, :strut, :lever, to, notch)
     :upper_tip => {
-      recut(edit plan, held, :upper_jaw, to)
-      plan.upper_bend = bend(hinge, held.joint(:knuckle), to)
+      ahead = (held.joint(:knuckle) - hinge).heading()
+      plan.upper_bend = nearest_bend(ahead, to - held.joint(:knuckle))
+      recut_along(edit plan, held, :upper_jaw, ahead + F64(plan.upper_bend), to)
     }
     :lower_tip => {
-      recut(edit plan, held, :lower_jaw, to)
-      plan.lower_bend = bend(held.joint(:heel), hinge, to)
+      ahead = (hinge - held.joint(:heel)).heading()
+      plan.lower_bend = nearest_bend(ahead, to - hinge)
+      recut_along(edit plan, held, :lower_jaw, ahead + F64(plan.lower_bend), to)
     }
   }
 }
@@ -112,12 +114,23 @@ fn move_elbow(edit plan: Design, held: Pose, link: Bar, arm: Bar, to: Point, not
 }
 
 fn recut(edit plan: Design, held: Pose, bar: Bar, to: Point) {
-  length = distance(held.at(bar.from), to).round()
-  plan.bars[Int(bar)] = length.to_int_clamped(design.shortest, design.longest)
+  plan.bars[Int(bar)] = nearest_length(distance(held.at(bar.from), to))
 }
 
-fn bend(from: Point, corner: Point, to: Point) -> Bend {
-  degrees = geometry.turn((corner - from).heading(), (to - corner).heading())
+// A bar that can't turn toward a point gets as close to it as its own heading allows.
+fn recut_along(edit plan: Design, held: Pose, bar: Bar, heading: F64, to: Point) {
+  (way, offset) = (geometry.polar(heading, 1.0), to - held.at(bar.from))
+  plan.bars[Int(bar)] = nearest_length(way.x * offset.x + way.y * offset.y)
+}
+
+fn nearest_length(millimeters: F64) -> Length {
+  millimeters.round().to_int_clamped(design.shortest, design.longest)
+}
+
+// It's measured from halfway between the limits, so that a way outside them gets the nearer one.
+fn nearest_bend(ahead: F64, way: Point) -> Bend {
+  halfway = F64(design.sharpest_bend) / 2.0
+  degrees = halfway + geometry.turn(ahead + halfway, way.heading())
   degrees.round().to_int_clamped(0, design.sharpest_bend)
 }
 
