@@ -1,4 +1,5 @@
 import ./linkage { assemble }
+import ./species
 
 fn try_for(x: F64, y: F64, from: Int = 0) -> Outcome {
   judge(snap.release(assemble(design.goblin), from), Point { x, y })
@@ -30,4 +31,9 @@ test "a sponge that the upper teeth only brush on their way past is still caught
   // The upper teeth pass through (880, 394).
   expect try_for(880.0, 410.0) is :caught(_, _)
   expect try_for(880.0, 394.0) is :knocked(_, _)
+}
+
+test "a sponge under the arch of the upper jaw is in the mouth, and is caught" {
+  flight = snap.release(species.Species.uppercut.jaws(), 0)
+  expect judge(flight, Point { x: 580.0, y: 340.0 }) is :caught(_, _)
 }
