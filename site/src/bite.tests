@@ -1,3 +1,4 @@
+import ./design { Design }
 import ./linkage { assemble }
 import ./species
 
@@ -36,4 +37,47 @@ test "a sponge that the upper teeth only brush on their way past is still caught
 test "a sponge under the arch of the upper jaw is in the mouth, and is caught" {
   flight = snap.release(species.Species.uppercut.jaws(), 0)
   expect judge(flight, Point { x: 580.0, y: 340.0 }) is :caught(_, _)
+}
+
+// This counts how often a line from the point crosses the outline of the mouth.
+fn is_in_mouth(now: Pose, point: Point) -> Bool {
+  outline = [design.Joint.hinge, :knuckle, :upper_tip, :lower_tip].map(joint => now.joint(joint))
+  crossings = [0, 1, 2, 3].count(i => {
+    (a, b) = (outline[i], outline[(i + 1) % 4])
+    (a.y > point.y) != (b.y > point.y)
+      and point.x < a.x + (point.y - a.y) / (b.y - a.y) * (b.x - a.x)
+  })
+
+  reach = min(distance(outline[0], outline[2]), distance(outline[0], outline[3]))
+  crossings % 2 == 1 and distance(outline[0], point) < reach
+}
+
+fn sponges_in_mouth_that_get_away(flight: Snap) -> List<Point> {
+  var lost = List<Point>()
+  for x in 400..1160 by 20 {
+    for y in 200..680 by 20 {
+      sponge = Point { x: F64(x), y: F64(y) }
+      is_lost = match judge(flight, sponge) {
+        :knocked(ms, _) => is_in_mouth(flight.at(ms).pose, sponge)
+        :missed(_) => flight.shuts and is_in_mouth(flight.end().pose, sponge)
+        :slipped(_, _) => flight.shuts
+        :caught(_, _) => false
+      }
+
+      if is_lost { lost.push(sponge) }
+    }
+  }
+
+  lost
+}
+
+test "no sponge in the mouth is knocked away, or escapes jaws that shut round it" {
+  plan = Design { ..species.design_of(each(species.Species.all)), upper_bend: each(0, 35, 70) }
+  for (upper, lower) in [(0, 0), (100, 0), (100, 80)] {
+    var longer = copy plan
+    longer.bars[Int(Bar.upper_jaw)] += upper
+    longer.bars[Int(Bar.lower_jaw)] += lower
+    jaws = assemble(longer) catch _ { continue }
+    expect sponges_in_mouth_that_get_away(snap.release(jaws, each(0, 120))) == []
+  }
 }
