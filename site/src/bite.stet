@@ -1,6 +1,6 @@
 // What a snap does to the sponge.
 import ./design { Bar }
-import ./geometry { Point, distance, distance_to_segment, polar, turn }
+import ./geometry { Point, distance, distance_to_segment, polar, sidedness, turn }
 import ./pose { Pose }
 import ./snap { Snap }
 
@@ -13,8 +13,9 @@ const knocked_mm = 110.0
 const biting_bars: List<Bar> = [:cheek, :upper_jaw, :lower_jaw]
 
 // A place in the mouth, which moves with the jaws. It's `depth` from the hinge, and `share` of the
-// way round from the upper teeth to the lower.
-pub data Seat { depth: F64, share: F64 }
+// way round from the upper teeth to the lower. Under the arch of the upper jaw, it's `lift` degrees
+// above the upper teeth.
+pub data Seat { depth: F64, share: F64 = 0.0, lift: F64 = 0.0 }
 
 // `ms` is when the sponge starts to move.
 pub type Outcome =
@@ -45,7 +46,12 @@ pub fn judge(flight: Snap, sponge: Point) -> Outcome {
     if gap < -give_mm { break }
   }
 
-  knock else :missed(nearest)
+  if knock is some(knocked) { return knocked }
+
+  // Jaws with a high arch can shut round a sponge without touching it.
+  last = flight.end()
+  if flight.shuts and seat_in(last.pose, sponge) is some(seat) { return :caught(last.ms, seat) }
+  :missed(nearest)
 }
 
 fn clearance(now: Pose, sponge: Point) -> F64 {
@@ -63,11 +69,17 @@ fn seat_in(now: Pose, sponge: Point) -> Seat? {
   angle = turn(upper_heading(now), (sponge - hinge).heading())
   depth = distance(hinge, sponge)
   reach = min(distance(hinge, now.joint(:upper_tip)), distance(hinge, now.joint(:lower_tip)))
-  if not (0.0 < angle < now.gape()) or depth > reach + sponge_radius / 2.0 { return none }
-  Seat { depth, share: angle / now.gape() }
+  if depth > reach + sponge_radius / 2.0 { return none }
+  if 0.0 < angle < now.gape() { return Seat { depth, share: angle / now.gape() } }
+  if angle <= 0.0 and is_below_roof(now, sponge) { Seat { depth, lift: -angle } } else { none }
 }
 
-pub fn Seat.heading(self, now: Pose) -> F64 { upper_heading(now) + @share * now.gape() }
+// The cheek bar and the upper jaw are the roof of the mouth.
+fn is_below_roof(now: Pose, point: Point) -> Bool {
+  [Bar.cheek, Bar.upper_jaw].all(bar => sidedness(now.at(bar.from), now.at(bar.to), point) >= 0.0)
+}
+
+pub fn Seat.heading(self, now: Pose) -> F64 { upper_heading(now) + @share * now.gape() - @lift }
 
 pub fn Seat.place(self, now: Pose) -> Point { now.joint(:hinge) + polar(@heading(now), @depth) }
 

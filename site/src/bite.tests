@@ -81,3 +81,10 @@ test "no sponge in the mouth is knocked away, or escapes jaws that shut round it
     expect sponges_in_mouth_that_get_away(snap.release(jaws, each(0, 120))) == []
   }
 }
+
+test "a sponge stays where it is at the moment that it's picked up, even under the arch" {
+  flight = snap.release(species.Species.uppercut.jaws(), 0)
+  sponge = each(Point { x: 580.0, y: 340.0 }, Point { x: 800.0, y: 480.0 })
+  :caught(ms, seat) = judge(flight, sponge) else panic("it should be caught")
+  expect distance(seat.place(flight.at(ms).pose), sponge) < 0.01
+}
