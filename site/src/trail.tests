@@ -1,5 +1,7 @@
 import test_tabs { css, open_tab, role, wait }
 import ./reading { ends_of, points_of }
+import ./recipe
+import ./samples { with_pivot }
 
 with test_tabs
 
@@ -35,4 +37,13 @@ test "a snap of 216 ms has a dot for each 10 ms, and leaves an afterimage for ea
   expect tab.count(css(".afterimage")) == 11
   wait(1s)
   expect tab.count(css(".afterimage")) == 0
+}
+
+// The sling is slack, and the return band creeps the jaws shut in about four seconds.
+const creeper = with_pivot(:sling_peg, 700, 200, of: with_pivot(:return_peg, 620, 400))
+
+test "the dots of a slow snap go all the way to where the teeth bite" {
+  tab = open_tab("/?jaws={recipe.write(creeper)}")
+  last_dot = reading.attribute_of(tab, ".flash.upper_tip:has(+ polyline)", "transform")
+  expect last_dot.starts_with("translate(96")
 }
