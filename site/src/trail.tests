@@ -1,5 +1,7 @@
 import test_tabs { css, open_tab, role, wait }
 import ./reading { ends_of, points_of }
+import ./linkage
+import ./snap
 import ./recipe
 import ./samples { with_pivot }
 
@@ -46,4 +48,22 @@ test "the dots of a slow snap go all the way to where the teeth bite" {
   tab = open_tab("/?jaws={recipe.write(creeper)}")
   last_dot = reading.attribute_of(tab, ".flash.upper_tip:has(+ polyline)", "transform")
   expect last_dot.starts_with("translate(96")
+}
+
+test "however slow a snap is, a strobe catches the pose at each flash, and no other" {
+  (sling_x, return_x) = (each(600, 730, 740, 830), each(220, 450, 620, 700))
+  plan = with_pivot(:sling_peg, sling_x, 200, of: with_pivot(:return_peg, return_x, 400))
+  flight = snap.release(linkage.assemble(plan), 0)
+  (interval, until) = each((10.0, F64.infinity()), (20.0, 2000.0), (20.0, 130.0))
+
+  var wanted = List<Pose>(), ms = 0.0
+  while ms <= min(until, flight.end().ms) {
+    wanted.push(flight.at(ms).pose)
+    ms += interval
+  }
+
+  caught = strobe(flight, interval, until)
+  missing = wanted.count(flash => not caught.has(flash))
+  extra = caught.count(flash => not wanted.has(flash))
+  expect missing == 0 and extra == 0
 }
