@@ -24,10 +24,14 @@ pub fn path_of(jaws: Linkage, joint: Joint) -> Text {
   svg.points(places)
 }
 
-// The poses that a strobe light would catch.
+// The poses that a strobe light would catch. Each comes once, so a slow snap can't have too many.
 fn strobe(flight: Snap, interval_ms: F64, until_ms: F64) -> List<Pose> {
-  flashes = (min(until_ms, flight.end().ms) / interval_ms).to_int_clamped(0, 100)
-  List.filled_by(flashes + 1, i => flight.at(F64(i) * interval_ms).pose)
+  last_ms = min(until_ms, flight.end().ms)
+  flight.frames.filter_map(frame => {
+    next_flash = (frame.ms / interval_ms).ceil() * interval_ms
+    is_caught = next_flash <= last_ms and flight.at(next_flash).notch == frame.notch
+    if is_caught { some(frame.pose) } else { none }
+  })
 }
 
 pub view Trail() {
