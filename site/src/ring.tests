@@ -72,3 +72,14 @@ test "the jaws can also be drawn back by one of their bars" {
   wait(1200ms)
   expect opening(tab) < 20.0
 }
+
+test "the arrow keys draw the jaws partway back or ease them forward, and they stay there" {
+  tab = open_tab("/")
+  at_rest = hinge_of(tab)
+  (arrow, way) = each(("left", -1.0), ("right", 1.0))
+  for _ in 0..4 { tab.press_in("Ring", arrow) }
+  wait(1s)
+
+  // Each press turns the swing arm by 2.5°.
+  expect (hinge_of(tab).x - at_rest.x).is_near(way * 30.4, 0.1) and tab.is_disabled("Undo")
+}
