@@ -1,7 +1,7 @@
-// Does everything else that the page offers in the middle of a drag.
-import test_tabs { BoundingBox, BrowserTab, css, open_tab }
+// Tries the gestures against each other, and against everything else that the page offers.
+import test_tabs { BoundingBox, BrowserTab, css, open_tab, wait }
 import ./commands
-import ./reading { carry, move_to, place_of }
+import ./reading { attribute_of, carry, move_to, place_of }
 
 with test_tabs
 
@@ -74,5 +74,35 @@ test "whichever control a finger leaves, a drag either ends or goes on as one st
     expect peg(tab) == wanted
     tab.press("ctrl+z")
     expect peg(tab) == from
+  }
+}
+
+// Anything new that a pointer can pick up has to be given a row here.
+fn keyboard_stand_in(thing: Thing) -> Text {
+  match thing {
+    :ring | :bar(_) => "Ring"
+    :pin(pin) => pin.label()
+    :sponge(_) => "Sponge"
+  }
+}
+
+fn picture(tab: BrowserTab) -> (List<Point>, Text) {
+  (design.pins.map(pin => place_of(tab, pin.label())), attribute_of(tab, ".sponge", "style"))
+}
+
+test "whatever a pointer can drag, the Tab key reaches and an arrow key moves" {
+  set_time_limit(120s)
+  others: List<Thing> = [:ring, :bar(:cheek), :sponge(Point {})]
+  tab = open_tab("/")
+  tab.set_frame_rate(4)
+  for thing in design.pins.map(pin => Thing.pin(pin)) + others {
+    target = keyboard_stand_in(thing)
+    expect tab.attribute(target, "tabindex") == "0"
+    tab.focus(target)
+    wait(2s)
+    before = picture(tab)
+    tab.press("down")
+    wait(2s)
+    expect picture(tab) != before
   }
 }
