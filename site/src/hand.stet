@@ -12,10 +12,11 @@ pub type Thing = ring | bar(Bar) | pin(Pin) | sponge(taken_from: Point)
 // `notch` is where the jaws were when the thing was picked up.
 data Grip { thing: Thing, pointer: Int, from: Point, notch: pose.Notch }
 
-var grip: Grip? = none
+// `tugging` is holding the ring with the keys.
+type Gesture = idle | gripping(Grip) | sliding(Bar) | tugging
 
-// The bar whose slider is being dragged.
-var sliding: Bar? = none
+var gesture = Gesture.idle
+live grip: Grip? = if @gesture is :gripping(held) { held } else { none }
 
 // A thing hears a press before the tank does, but only the tank can say where the press was.
 var touched: Thing? = none
@@ -30,10 +31,14 @@ pub fn touch(thing: Thing) { @touched = thing }
 pub fn press(event: PointerEvent) {
   thing = @touched.take() else return
   if @grip is not none or event.button != 0 { return }
+  take_hold(:gripping(Grip { thing, pointer: event.id, from: locate(event), notch: exhibit.notch }))
+}
+
+fn take_hold(take next: Gesture) {
   finish()
   bench.forget_refusal()
   exhibit.hold()
-  @grip = Grip { thing, pointer: event.id, from: locate(event), notch: exhibit.notch }
+  @gesture = next
 }
 
 pub fn move(event: PointerEvent) {
@@ -53,9 +58,8 @@ pub fn move(event: PointerEvent) {
 
 pub fn lift(event: PointerEvent) {
   held = gripped_by(event) else return
-  (@grip, @reaching) = (none, none)
-  bench.keep()
-  if held.thing is (:ring | :bar(_)) { exhibit.release() } else { exhibit.relax() }
+  finish()
+  if held.thing is (:ring | :bar(_)) { exhibit.release() }
 }
 
 pub fn lose(event: PointerEvent) {
@@ -64,31 +68,46 @@ pub fn lose(event: PointerEvent) {
 
 // Ends a gesture where it has got to, so that something else can begin.
 pub fn finish() {
-  if @grip is not none { exhibit.relax() }
-  (@grip, @reaching, @sliding) = (none, none, none)
+  if @gesture is (:gripping(_) | :tugging) { exhibit.relax() }
+  (@gesture, @reaching) = (:idle, none)
   bench.keep()
 }
 
 // Ends a drag in the tank as if it had never begun.
 pub fn cancel() {
-  held = @grip else return
-  if held.thing is :sponge(taken_from) { prey.move_to(taken_from) }
-  (@grip, @reaching) = (none, none)
+  if @gesture is not (:gripping(_) | :tugging) { return }
+  if @holding is some(:sponge(taken_from)) { prey.move_to(taken_from) }
   bench.abandon()
-  exhibit.relax()
+  finish()
 }
 
 pub fn slide(bar: Bar, length: Length) {
   // Another finger may still be on a pin or another slider, and this attempt would replace its own.
-  if @sliding != bar { finish() }
-  @sliding = bar
+  if @gesture != :sliding(bar) { finish() }
+  @gesture = :sliding(bar)
   exhibit.relax()
   bench.attempt(:resize(bar, length))
 }
 
 // Another finger may have begun a gesture since this slider last moved, and that one goes on.
 pub fn leave_slider(bar: Bar) {
-  if @sliding == bar { finish() }
+  if @gesture == :sliding(bar) { finish() }
+}
+
+pub fn tug(notches: Int) {
+  if @grip is not none { return }
+  take_hold(:tugging)
+  exhibit.pull_to(exhibit.notch + notches)
+}
+
+pub fn let_ring_go() {
+  if @gesture != :tugging { return }
+  finish()
+  exhibit.release()
+}
+
+pub fn leave_ring() {
+  if @gesture == :tugging { finish() }
 }
 
 // Makes an edit that isn't a drag, as one step to undo.

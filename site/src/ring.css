@@ -6,7 +6,9 @@ polyline, path { fill: none; stroke-linecap: round; stroke-linejoin: round }
 .cord { stroke: var(--band); stroke-width: 2; stroke-dasharray: 2 7; opacity: 0.8 }
 .arrow { stroke: var(--band); stroke-width: 3 }
 text { fill: var(--band); font-size: var(--label-size); text-anchor: middle }
-.ring { cursor: grab }
+.ring { cursor: grab; outline: none }
+.target { fill: transparent }
+.ring:focus-visible .target { stroke: white; stroke-width: 2 }
 .glow { fill: var(--band); opacity: 0.18 }
 .ring:hover .glow { opacity: 0.35 }
 .hoop { fill: var(--surface); stroke: var(--band); stroke-width: 8 }

@@ -3,9 +3,16 @@ import ./bench
 import ./exhibit
 import ./geometry { Point }
 import ./hand
+import ./pins
 import ./svg
 
 fn on_rail(notch: Int) -> Point { Point { x: 240.0 + F64(notch), y: 622.0 } }
+
+// Up is forward, as on any slider. A press is worth ten notches.
+fn press_key(event: KeyEvent) {
+  shift = pins.arrow(event) else return
+  hand.tug(if shift.x > 0.0 or shift.y < 0.0 { 10 } else { -10 })
+}
 
 pub view Ring() {
   (place, stop, home) = (on_rail(exhibit.notch), on_rail(bench.jaws.back), on_rail(exhibit.rest))
@@ -23,10 +30,18 @@ pub view Ring() {
     <g
       class="ring"
       transform={svg.moved_to(place)}
+      tabindex="0"
+      role="application"
+      aria-label="Ring"
+      aria-description="Pull it with the arrow keys, and press Enter to let go."
       on.pointerdown={hand.touch(:ring)}
       on.pointermove={}
+      on.keydown={press_key(event)}
+      on.keydown.enter={hand.let_ring_go()}
+      on.keydown.space.prevent={hand.let_ring_go()}
+      on.blur={hand.leave_ring()}
     >
-      <circle r="60" fill="transparent"/>
+      <circle class="target" r="60"/>
       <circle class="glow" r="33"/>
       <circle class="hoop" r="22"/>
     </g>

@@ -83,3 +83,32 @@ test "the arrow keys draw the jaws partway back or ease them forward, and they s
   // Each press turns the swing arm by 2.5°.
   expect (hinge_of(tab).x - at_rest.x).is_near(way * 30.4, 0.1) and tab.is_disabled("Undo")
 }
+
+test "Enter or Space lets go of a ring that the keys have pulled" {
+  (presses, verdict) = each((2, "Missed by"), (25, "Caught it!"))
+  tab = open_tab("/")
+  for _ in 0..presses { tab.press_in("Ring", "left") }
+  tab.press(each("enter", "space"))
+  wait(3s)
+  expect reading.caption(tab).starts_with(verdict)
+}
+
+test "Escape or Tab eases a ring that the keys have pulled back to rest, with no snap" {
+  tab = open_tab("/")
+  at_rest = hinge_of(tab)
+  for _ in 0..25 { tab.press_in("Ring", "left") }
+  expect hinge_of(tab) == drawn_back
+  tab.press(each("escape", "tab"))
+  always(() => hinge_of(tab).x <= at_rest.x, () => wait(2s))
+  expect hinge_of(tab) == at_rest
+}
+
+test "moving the focus off the ring doesn't stop a snap" {
+  tab = open_tab("/")
+  tab.press_in("Ring", "left")
+  tab.press("s")
+  wait(each(100ms, 800ms))
+  tab.press("tab")
+  wait(2s)
+  expect reading.caption(tab).starts_with("Caught it!")
+}
