@@ -7,8 +7,7 @@ polyline, path { fill: none; stroke-linecap: round; stroke-linejoin: round }
 .arrow { stroke: var(--band); stroke-width: 3 }
 text { fill: var(--band); font-size: var(--label-size); text-anchor: middle }
 .ring { cursor: grab; outline: none }
-.target { fill: transparent }
-.ring:focus-visible .target { stroke: white; stroke-width: 2 }
 .glow { fill: var(--band); opacity: 0.18 }
-.ring:hover .glow { opacity: 0.35 }
+.ring:is(:hover, :focus-visible) .glow { opacity: 0.35 }
 .hoop { fill: var(--surface); stroke: var(--band); stroke-width: 8 }
+.ring:focus-visible .hoop { stroke: white }

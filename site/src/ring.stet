@@ -41,7 +41,7 @@ pub view Ring() {
       on.keydown.space.prevent={hand.let_ring_go()}
       on.blur={hand.leave_ring()}
     >
-      <circle class="target" r="60"/>
+      <circle r="60" fill="transparent"/>
       <circle class="glow" r="33"/>
       <circle class="hoop" r="22"/>
     </g>
