@@ -6,12 +6,21 @@ A museum exhibit in a web page: a see-through goblin shark whose jaws are a slin
     stet test           # the tests that drag need Chromium
     stet prove
 
+## Questions for the owner
+
+The spec doesn’t settle these. Each says what the page does today.
+
+- **Should jaws of very different lengths count as shut?** They do, once the lower jaw points at the upper teeth. With a 40 mm lower jaw the page says “Shuts in 144 ms” while the tips are 240 mm apart. The jaws could instead swing on until they touch.
+- **Should a feeble snap be cut short?** It plays to its end unless it’s interrupted. With nearly slack bands that has taken 18 s, or 73 s at Slow. The water could instead bring slow jaws to a stop.
+- **Should leaving the window in the middle of a drag keep it?** It’s canceled, as by Escape, and so is a touch in the tank that the device interrupts. Redo can’t bring it back.
+- **Should a bad link stay in the address?** The page says what’s wrong, shows the goblin shark, and puts that in the address, so the link can’t be mended there.
+
 ## Using it
 
 - **Bite.** Pull the green ring back and let go, or press Snap. The sponge can be dragged anywhere.
-- **Rebuild.** Drag a pivot, a peg or a joint, or move a bar’s slider. The blue ghost trail shows the path of the teeth, and the figures compare a full pull with the goblin shark’s.
-- **Go further.** There are six dares, and three invented species to start from. The address holds your design, so a reload keeps it and Copy link shares it. A reload clears the dares and the history.
-- **Keys.** S snaps. Ctrl+Z undoes and Ctrl+Shift+Z redoes (⌘ on a Mac). Escape cancels a drag in the tank. Tab to a pivot, a joint or the sponge, and the arrow keys move it.
+- **Rebuild.** Drag a pivot, a peg or a joint, or move a bar’s slider. The hinge only slides along the swing arm, and a jaw bends from 0° to 70°, so the hinge and the teeth get as near to the pointer as they can. The blue ghost trail shows the path of the teeth, and the figures compare a full pull with the goblin shark’s.
+- **Go further.** There are six dares, and three invented species to start from. The address holds your design, so a reload keeps it and Copy link shares it. After twenty or so rapid edits, as under a held key, the address can be up to 0.4 s behind. A reload clears the dares and the history.
+- **Keys.** S snaps. Ctrl+Z undoes and Ctrl+Shift+Z redoes (⌘ on a Mac). Escape cancels a drag in the tank. Tab to a pivot, a joint or the sponge, and the arrow keys move it. They pull the ring too, and Enter or Space lets it go.
 
 ## The rules
 
@@ -25,8 +34,8 @@ The swing arm turns in quarter degrees, called notches, and the jaws are only ev
 - Proved: the two joints that have one, the knuckle and the heel, are on the same side of their two bars’ ends in every pose of every accepted design. Dragging either across that line is refused. A snap is worked out for every notch on its way.
 - Proved of the function that joins two bars: it refuses any that would be within 4.9° of lying in line.
 
-**The stroke runs between the stops, or until the teeth meet.**
-- Proved: an accepted design fits at every notch of its stroke, with every pin at least 15 mm from the glass. The stroke ends short of a stop only where one more notch would cross the teeth. The jaws are said to shut just when that happens at the front.
+**The stroke runs between the stops, or until the teeth meet.** They’re taken to meet when both tips are in line with the hinge, however long each jaw is.
+- Proved: an accepted design fits at every notch of its stroke, with every pin at least 15 mm from the glass. The stroke ends short of a stop only where one more notch would cross the teeth. A snap is said to shut just when it gets that far at the front.
 - Only tested: measuring the gape, by which the teeth are judged to have crossed.
 
 **An edit that can’t be assembled is refused, with the offending bar marked.** Of two bars that can’t meet, that’s the one that was changed, or else the one on the pivot. A drag that goes too far stays where it last fitted.
@@ -36,9 +45,9 @@ The swing arm turns in quarter degrees, called notches, and the jaws are only ev
 
 **An edit changes only what it names.**
 - Proved: a slider sets its own bar’s length, and moving a pivot changes only that pivot. Dragging a joint changes only the bars that end there, and for the teeth, their own jaw’s bend. An accepted edit becomes the design on show.
-- Only tested: that a dragged pivot or joint ends up at the pointer.
+- Only tested: that a dragged pivot or joint follows the pointer, and that the hinge and the teeth never move away from it.
 
-**Undo restores exactly the previous bars and pivots.** A whole drag is one step, and the last 1,000 steps are kept. If two fingers are on two sliders, a step ends each time that the other one moves.
+**Undo restores exactly the previous bars and pivots.** A whole drag is one step, and the last 1,000 steps are kept. Another edit, a snap, a dare, Undo or Redo ends a drag where it is, as a step of its own. So if two fingers are on two sliders, a step ends each time that the other one moves.
 - Proved, whatever came before: Undo after a change gives back the design from before it, and Redo the one from after it. A second Undo gives what the first would have without that change. After a run of Undos of any length, as many Redos bring back the design and its whole history.
 - Only tested: the designs that the third and later Undos show, and that the 1,000th is the last. extra/undo keeps its list private, so a claim here can’t name it. The tests compare it with a plain list, and walk through histories of 999 to 1,002 steps.
 
@@ -49,11 +58,11 @@ The swing arm turns in quarter degrees, called notches, and the jaws are only ev
 
 The proofs are about the model, and about calls that return. That the model never panics is only tested, and so are the bands’ pull, the speeds, the trail, the sponge, the links and that every dare can be won.
 
-That the page draws the model and sends it the right edits is only tested too. Three random visits compare it with a plain list of designs. After each step they read back the pivots, the lengths, the bends, the side that each joint is on, the marked bar, and whether Undo and Redo are offered.
+That the page draws the model and sends it the right edits is only tested too. Three random visits compare it with a plain list of designs. After each step they read back the pivots, the lengths, the bends, the side that each joint is on, the marked bar, and whether Undo and Redo are offered. Other tests use every shortcut and every control in the middle of a drag.
 
 ## What the model leaves out
 
-It’s a flat toy, and not anatomy. The masses and bands were chosen to give the 3.1 m/s that Nakaya and others reported from film in 2016. Bars pass over each other and the head as if on separate layers. The sponge feels the jaws only during a snap, and doesn’t slow them.
+It’s a flat toy, and not anatomy. The masses and bands were chosen to give the 3.1 m/s that Nakaya and others reported from film in 2016. Bars pass over each other and the head as if on separate layers. The sponge feels the jaws only during a snap, and doesn’t slow them. One that the drawn-back jaws already overlap is touched as soon as they’re let go.
 
 ## The code, in site/src
 
