@@ -6,21 +6,15 @@ A museum exhibit in a web page: a see-through goblin shark whose jaws are a slin
     stet test           # the tests that drag need Chromium
     stet prove
 
-## Questions for the owner
-
-The spec doesn’t settle these. Each says what the page does today.
-
-- **Should jaws of very different lengths count as shut?** They do, once the lower jaw points at the upper teeth. With a 40 mm lower jaw the page says “Shuts in 144 ms” while the tips are 240 mm apart. The jaws could instead swing on until they touch.
-- **Should a feeble snap be cut short?** It plays to its end unless it’s interrupted. With nearly slack bands that has taken 18 s, or 73 s at Slow. The water could instead bring slow jaws to a stop.
-- **Should leaving the window in the middle of a drag keep it?** It’s canceled, as by Escape, and so is a touch in the tank that the device interrupts. Redo can’t bring it back.
-- **Should a bad link stay in the address?** The page says what’s wrong, shows the goblin shark, and puts that in the address, so the link can’t be mended there.
-
 ## Using it
 
 - **Bite.** Pull the green ring back and let go, or press Snap. The sponge can be dragged anywhere.
 - **Rebuild.** Drag a pivot, a peg or a joint, or move a bar’s slider. The hinge only slides along the swing arm, and a jaw bends from 0° to 70°, so the hinge and the teeth get as near to the pointer as they can. The blue ghost trail shows the path of the teeth, and the figures compare a full pull with the goblin shark’s.
+- **Tune.** Each band has a slider for its length when slack, and one for its strength. A stronger band is drawn thicker. Every species has the usual bands, and “vs. goblin” means the untuned goblin shark.
+- **Rescue.** Under “Shuts never” is the reason, and a button, Make it shut. The slider that it changes lights up, with its bar or band, until you next use a control, a shortcut or anything in the tank. Pointing, scrolling and the Tab key don’t count. When the button goes, the focus stays on its figure.
 - **Go further.** There are six dares, and three invented species to start from. The address holds your design, so a reload keeps it and Copy link shares it. After twenty or so rapid edits, as under a held key, the address can be up to 0.4 s behind. A reload clears the dares and the history.
-- **Keys.** S snaps. Ctrl+Z undoes and Ctrl+Shift+Z redoes (⌘ on a Mac). Escape cancels a drag in the tank. Tab to a pivot, a joint or the sponge, and the arrow keys move it. They pull the ring too, and Enter or Space lets it go.
+- **Links.** A link has 23 numbers, with the bands’ four last, and one of 19 opens with the usual bands. A value that its slider can’t give makes a link damaged. A damaged or refused link is replaced by the goblin shark’s.
+- **Keys.** S snaps. Ctrl+Z undoes and Ctrl+Shift+Z redoes (⌘ on a Mac). Escape cancels a drag in the tank, and so does leaving the window or an interrupted touch. Tab to a pivot, a joint or the sponge, and the arrow keys move it. They pull the ring too, and Enter or Space lets it go.
 
 ## The rules
 
@@ -47,7 +41,15 @@ The swing arm turns in quarter degrees, called notches, and the jaws are only ev
 - Proved: a slider sets its own bar’s length, and moving a pivot changes only that pivot. Dragging a joint changes only the bars that end there, and for the teeth, their own jaw’s bend. An accepted edit becomes the design on show.
 - Only tested: that a dragged pivot or joint follows the pointer, and that the hinge and the teeth never move away from it.
 
-**Undo restores exactly the previous bars and pivots.** A whole drag is one step, and the last 1,000 steps are kept. Another edit, a snap, a dare, Undo or Redo ends a drag where it is, as a step of its own. So if two fingers are on two sliders, a step ends each time that the other one moves.
+**Tuning a band is never refused, and never changes a bar, a pivot or the stroke.**
+
+**A feeble snap is cut short.** It ends at the last notch that it reaches within 2,000 ms of the shark’s time, whatever the playback speed. If that’s short of the front, it hasn’t shut. The figures and the sponge go by the shortened snap.
+
+**Jaws that never shut are given the first reason that applies.** “The teeth can't meet” if the stroke ends at the front stop, “The sling doesn't pull” if the jaws don’t move after a full pull, and otherwise “The sling runs out”.
+
+**Make it shut changes exactly one length, and a full pull then shuts.** Of the seven bars and two bands, it takes the one that needs the fewest millimeters. In a tie that’s the first slider, and then the shorter length. It’s one step to undo. If no one length will do, nothing changes, no bar is marked, and Redo is kept.
+
+**Undo restores exactly the previous bars, pivots and bands.** A whole drag is one step, and the last 1,000 steps are kept. Another edit, a snap, a dare, Undo or Redo ends a drag where it is, as a step of its own. So if two fingers are on two sliders, a step ends each time that the other one moves.
 - Proved, whatever came before: Undo after a change gives back the design from before it, and Redo the one from after it. A second Undo gives what the first would have without that change. After a run of Undos of any length, as many Redos bring back the design and its whole history.
 - Only tested: the designs that the third and later Undos show, and that the 1,000th is the last. extra/undo keeps its list private, so a claim here can’t name it. The tests compare it with a plain list, and walk through histories of 999 to 1,002 steps.
 
@@ -63,6 +65,8 @@ That the page draws the model and sends it the right edits is only tested too. T
 ## What the model leaves out
 
 It’s a flat toy, and not anatomy. The masses and bands were chosen to give the 3.1 m/s that Nakaya and others reported from film in 2016. Bars pass over each other and the head as if on separate layers. The sponge feels the jaws only during a snap, and doesn’t slow them. One that the drawn-back jaws already overlap is touched as soon as they’re let go.
+
+The facts under “The real shark” are unchecked.
 
 ## The code, in site/src
 
