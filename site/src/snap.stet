@@ -1,4 +1,5 @@
-// The flight of the jaws, from being let go until they shut, hit their stop or run out of energy.
+// The flight of the jaws, from being let go until they shut, hit their stop, or run out of energy
+// or time.
 import ./bands
 import ./design { Joint }
 import ./geometry { distance, distance_squared }
@@ -12,6 +13,9 @@ const joint_mass = 0.4
 // The water takes this share of the jaws' energy for each meter that they move.
 const drag = 1.0
 
+// A feeble snap is cut short after this much of the shark's time.
+const longest_ms = 2000.0
+
 // One notch of a flight. `speed` is that of the upper teeth as they arrive, in meters per second.
 pub data Frame { notch: Int, pose: Pose, ms: F64, speed: F64 }
 
@@ -22,6 +26,7 @@ pub type Snap { pub readonly frames: List<Frame>, pub readonly shuts: Bool }
 
 // The linkage has only one way to move, so its speed at each notch follows from its energy.
 pub fn release(jaws: Linkage, from: Int) -> Snap {
+  claim every frame in result.frames { frame.ms <= 2000.0 }
   claim every frame in result.frames { identical(frame.pose, jaws.pose(frame.notch)) }
   claim result.start().notch == from.clamp(jaws.back, jaws.front)
     and result.end().notch <= jaws.front
@@ -38,6 +43,8 @@ pub fn release(jaws: Linkage, from: Int) -> Snap {
     if joules_left <= 0.0 { break }
 
     ms = 1000.0 * meters / ((pace(joules) + pace(joules_left)) / 2.0)
+    if not (last.ms + ms <= longest_ms) { break }
+
     speed = distance(last.pose.joint(:upper_tip), next.joint(:upper_tip)) / ms
     frames.push(Frame { notch, pose: next, ms: last.ms + ms, speed })
     joules = joules_left

@@ -45,3 +45,34 @@ test "time runs forward, and the teeth never have more energy than the bands gav
     expect bite.at(frame.ms).notch == frame.notch
   }
 }
+
+// The time of arrival at each notch from a full pull, with no limit on how long that takes.
+fn uncut_times(jaws: Linkage) -> List<F64> {
+  var times: List<F64> = [0.0], joules = 0.0
+  for notch in jaws.back..jaws.front {
+    (here, next) = (jaws.pose(notch), jaws.pose(notch + 1))
+    meters = travel(here, next)
+    left = joules * (-meters).exp() + bands.energy(here) - bands.energy(next)
+    if left <= 0.0 { break }
+    times.push(times[times.size - 1] + 2000.0 * meters / (pace(joules) + pace(left)))
+    joules = left
+  }
+
+  times
+}
+
+test "a snap ends at the last notch that it reaches within 2,000 ms, and shuts only at the front" {
+  var cut_short = 0
+  for sling_x in [600, 730, 735, 740, 745, 750, 830] {
+    for return_x in [220, 450, 620, 630, 640, 650, 660, 700] {
+      shark =
+        assemble(with_pivot(:sling_peg, sling_x, 200, of: with_pivot(:return_peg, return_x, 400)))
+      (bite, times) = (release(shark, shark.back), uncut_times(shark))
+      expect bite.frames.size == times.count(ms => ms <= 2000.0)
+      expect bite.shuts == (bite.end().notch == shark.front)
+      if bite.frames.size < times.size { cut_short += 1 }
+    }
+  }
+
+  expect cut_short >= 3
+}

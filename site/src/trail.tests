@@ -1,5 +1,6 @@
 import test_tabs { css, open_tab, role, wait }
 import ./reading { ends_of, points_of }
+import ./design
 import ./linkage
 import ./snap
 import ./recipe
@@ -41,13 +42,17 @@ test "a snap of 216 ms has a dot for each 10 ms, and leaves an afterimage for ea
   expect tab.count(css(".afterimage")) == 0
 }
 
-// The sling is slack, and the return band creeps the jaws shut in about four seconds.
-const creeper = with_pivot(:sling_peg, 700, 200, of: with_pivot(:return_peg, 620, 400))
+// The sling is slack, and the return band creeps the jaws forward. From 680 it shuts them in 1.3 s,
+// and from 620 it would take about four seconds.
+fn creeper(return_x: design.Across) -> design.Design {
+  with_pivot(:sling_peg, 700, 200, of: with_pivot(:return_peg, return_x, 400))
+}
 
-test "the dots of a slow snap go all the way to where the teeth bite" {
-  tab = open_tab("/?jaws={recipe.write(creeper)}")
+test "the dots of a slow snap go all the way to where the teeth bite, or it's cut short" {
+  (return_x, last_place) = each((680, "translate(96"), (620, "translate(84"))
+  tab = open_tab("/?jaws={recipe.write(creeper(return_x))}")
   last_dot = reading.attribute_of(tab, ".flash.upper_tip:has(+ polyline)", "transform")
-  expect last_dot.starts_with("translate(96")
+  expect last_dot.starts_with(last_place)
 }
 
 test "however slow a snap is, a strobe catches the pose at each flash, and no other" {
