@@ -1,4 +1,4 @@
-// The list of bars and pivots that a visitor edits. A design may or may not fit together.
+// The list of bars, pivots and bands that a visitor edits. A design may or may not fit together.
 import ./geometry { Point }
 
 // A pivot is fixed to the head. Three carry bars, and the two pegs carry bands.
@@ -42,10 +42,64 @@ pub table Bar | label: Str     | from: Pin        | to: Pin {
   lower_jaw   | "Lower jaw"    | :joint(:hinge)   | :joint(:lower_tip)
 }
 
-// A band pulls only when it's longer than `slack` millimeters. Stiffness is in newtons per meter.
-pub table Band | peg: Pivot  | joint: Joint | slack: F64 | stiffness: F64 {
-  sling        | :sling_peg  | :hinge       | 313.0      | 2300.0
-  recoil       | :return_peg | :hinge       | 200.0      | 80.0
+pub table Band | peg: Pivot  | joint: Joint {
+  sling        | :sling_peg  | :hinge
+  recoil       | :return_peg | :hinge
+}
+
+// What can be tuned, in the order of the sliders. A band pulls only when it's past its length.
+pub table Knob | label: Str | band: Band | unit: Str | least: Int | most: Int | step: Int {
+  sling_length | "Sling length" | :sling | "mm" | 100 | 500 | 1
+  sling_strength | "Sling strength" | :sling | "N/m" | 500 | 6000 | 100
+  return_length | "Return length" | :recoil | "mm" | 100 | 500 | 1
+  return_strength | "Return strength" | :recoil | "N/m" | 0 | 1000 | 20
+}
+
+pub type Slack = Int where 100 <= it <= 500
+pub type SlingStrength = Int where 500 <= it <= 6000 and it % 100 == 0
+pub type ReturnStrength = Int where 0 <= it <= 1000 and it % 20 == 0
+
+pub data Tuning {
+  sling_length: Slack,
+  sling_strength: SlingStrength,
+  return_length: Slack,
+  return_strength: ReturnStrength,
+}
+
+pub const usual_bands =
+  Tuning { sling_length: 313, sling_strength: 2300, return_length: 200, return_strength: 80 }
+
+pub fn Tuning.get(self, knob: Knob) -> Int {
+  match knob {
+    :sling_length => @sling_length
+    :sling_strength => @sling_strength
+    :return_length => @return_length
+    :return_strength => @return_strength
+  }
+}
+
+// It's none for a value that the knob's slider can't give.
+pub fn Tuning.turned(self, knob: Knob, value: Int) -> Tuning? {
+  claim (result is not none)
+    == (knob.least <= value <= knob.most and (value - knob.least) % knob.step == 0)
+  claim if result is some(after) {
+    every other: Knob { after.get(other) == if other == knob { value } else { @get(other) } }
+  }
+
+  match knob {
+    :sling_length => Tuning { ..self, sling_length: try Slack.of(value) }
+    :sling_strength => Tuning { ..self, sling_strength: try SlingStrength.of(value) }
+    :return_length => Tuning { ..self, return_length: try Slack.of(value) }
+    :return_strength => Tuning { ..self, return_strength: try ReturnStrength.of(value) }
+  }
+}
+
+pub fn Tuning.slack(self, band: Band) -> F64 {
+  F64(if band == :sling { @sling_length } else { @return_length })
+}
+
+pub fn Tuning.stiffness(self, band: Band) -> F64 {
+  F64(if band == :sling { @sling_strength } else { @return_strength })
 }
 
 // These limits are set by the size of the tank.
@@ -64,8 +118,14 @@ pub type Down = Int where top_edge <= it <= bottom_edge
 
 pub data Spot { x: Across, y: Down }
 
-// Everything is in whole millimeters and degrees, so designs can be compared and shared exactly.
-pub data Design { pivots: [Spot; 5], bars: [Length; 7], upper_bend: Bend, lower_bend: Bend }
+// Everything is a whole number, so designs can be compared and shared exactly.
+pub data Design {
+  pivots: [Spot; 5],
+  bars: [Length; 7],
+  upper_bend: Bend,
+  lower_bend: Bend,
+  bands: Tuning = usual_bands,
+}
 
 pub fn Design.place(self, pivot: Pivot) -> Point {
   spot = @pivots[Int(pivot)]

@@ -60,6 +60,9 @@ pub fn carry(tab: BrowserTab, label: Str, dx: F64, dy: F64) {
 
 pub fn caption(tab: BrowserTab) -> Text { tab.texts(css(".caption")).join("") }
 
+// Thrust, top speed, widest gape and time to shut.
+pub fn figures(tab: BrowserTab) -> List<Text> { tab.texts(css(".amount")) }
+
 pub fn marked_bars(tab: BrowserTab) -> List<Bar> {
   Bar.all.filter(bar => tab.count(css(".refused[data-bar={bar.name}]")) == 1)
 }

@@ -32,3 +32,13 @@ pub fn with_pivot(pivot: Pivot, x: design.Across, y: design.Down, of: Design = g
   plan.pivots[Int(pivot)] = Spot { x, y }
   plan
 }
+
+pub fn with_bands(
+  sling_length: design.Slack,
+  sling_strength: design.SlingStrength,
+  return_length: design.Slack,
+  return_strength: design.ReturnStrength,
+  of: Design = goblin,
+) -> Design {
+  Design { ..of, bands: design.Tuning { sling_length, sling_strength, return_length, return_strength } }
+}

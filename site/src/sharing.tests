@@ -1,5 +1,5 @@
 import test_tabs { BrowserTab, open_tab, role, wait }
-import ./reading { drawn_lengths, goblin_lengths, marked_bars, place_of }
+import ./reading { drawn_lengths, figures, goblin_lengths, marked_bars, place_of }
 import ./samples { with_bar }
 
 with test_tabs
@@ -53,6 +53,22 @@ test "a damaged link says so" {
   tab = open_tab("/?jaws=560-190")
   expect tab.is_visible("That link is damaged, so here is the goblin shark.")
   expect drawn_lengths(tab) == goblin_lengths
+}
+
+test "a link may have the bands or leave them out, but not have only some, or odd ones" {
+  (ending, is_damaged, shuts_in) = each(
+    ("", false, "216 ms"),
+    ("-250-2300-200-80", false, "148 ms"),
+    ("-250-2350-200-80", true, "216 ms"),
+    ("-99-2300-200-80", true, "216 ms"),
+    ("-250-2300", true, "216 ms"),
+  )
+
+  bones = "560-190-725-160-428-460-830-200-220-370-175-195-155-130-217-127-265-22-9"
+  tab = open_tab("/?jaws={bones}{ending}")
+  expect tab.is_visible("That link is damaged, so here is the goblin shark.") == is_damaged
+  expect drawn_lengths(tab) == goblin_lengths and figures(tab)[3] == shuts_in
+  if is_damaged { expect tab.address() == "/?jaws={bones}-313-2300-200-80" }
 }
 
 // Each of these gives a design that hasn't been seen before.

@@ -1,6 +1,6 @@
 // The bars, bands and teeth.
 import ./bands
-import ./design { Band, Bar }
+import ./design { Band, Bar, Tuning }
 import ./flesh
 import ./geometry { Point, distance }
 import ./pose { Pose }
@@ -19,9 +19,9 @@ pub view Cartilage(bar: Bar, now: Pose, is_lit: Bool, is_refused: Bool, ...g) {
 }
 
 // A band gets thinner as it's stretched, and goes wavy when it's slack.
-pub view Ligament(band: Band, now: Pose) {
+pub view Ligament(band: Band, tuning: Tuning, now: Pose) {
   (peg, joint) = (now.pivot(band.peg), now.joint(band.joint))
-  stretch = bands.stretch(band, now)
+  stretch = bands.stretch(tuning, band, now)
 
   <path
     class="band"
@@ -29,7 +29,7 @@ pub view Ligament(band: Band, now: Pose) {
     data-band={band.name}
     transform={svg.along(peg, joint)}
     d={wave(distance(peg, joint), flesh.sway(stretch))}
-    stroke-width={flesh.girth(band, stretch)}
+    stroke-width={flesh.girth(tuning, band, stretch)}
   />
 }
 

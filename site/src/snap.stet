@@ -32,6 +32,7 @@ pub fn release(jaws: Linkage, from: Int) -> Snap {
     and result.end().notch <= jaws.front
   claim result.shuts == (jaws.shuts() and result.end().notch == jaws.front)
 
+  tuning = jaws.design.bands
   start = from.clamp(jaws.back, jaws.front)
   var frames: List<Frame> = [Frame { notch: start, pose: jaws.pose(start), ms: 0.0, speed: 0.0 }]
   var joules = 0.0
@@ -39,7 +40,8 @@ pub fn release(jaws: Linkage, from: Int) -> Snap {
     last = frames[frames.size - 1]
     next = jaws.pose(notch)
     meters = travel(last.pose, next)
-    joules_left = joules * (-drag * meters).exp() + bands.energy(last.pose) - bands.energy(next)
+    joules_left =
+      joules * (-drag * meters).exp() + bands.energy(tuning, last.pose) - bands.energy(tuning, next)
     if joules_left <= 0.0 { break }
 
     ms = 1000.0 * meters / ((pace(joules) + pace(joules_left)) / 2.0)

@@ -37,7 +37,9 @@ pub view Tank(skin_percent: Int) {
       class="works"
       opacity={if bench.refusal is none { min(2.05 - 2.0 * skin_opacity, 1.0) } else { 1.0 }}
     >
-      for band in Band.all { <skeleton.Ligament band={band} now={exhibit.now}/> }
+      for band in Band.all {
+        <skeleton.Ligament band={band} tuning={bench.jaws.design.bands} now={exhibit.now}/>
+      }
       for bar in Bar.all {
         <skeleton.Cartilage
           bar={bar}
