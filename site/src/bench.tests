@@ -1,7 +1,7 @@
 // Plays long random visits on the page, beside a plain list of the designs that it should show.
 import random
 import test_tabs { BrowserTab, open_tab, role, wait }
-import ./design { Bar, Pin, Pivot, goblin }
+import ./design { Bar, Knob, Pin, Pivot, goblin }
 import ./geometry { Point, distance }
 import ./linkage { Linkage, assemble }
 import ./reading { drawn_design, flaws, marked_bars, place_of }
@@ -10,6 +10,7 @@ type Ending = lift | escape | undo
 
 type Step =
   | slide(Bar, more: Int)
+  | tune(Knob, value: Int)
   | nudge(Pin, Arrow)
   | drag(Pivot, by: [Point; 2], Ending)
   | choose(Species)
@@ -69,6 +70,13 @@ fn take_step(tab: BrowserTab, edit model: Model, step: Step) {
       tab.type(role(:field, bar.label), "{length}")
       model.make(:resize(bar, length))
     }
+    :tune(knob, value) => {
+      if value == shark.design.bands.get(knob) { return }
+      tab.type(role(:field, knob.label), "{value}")
+      bands = shark.design.bands.turned(knob, value) else panic("the slider can't give that")
+      model.marked = []
+      model.keep(Design { ..shark.design, bands })
+    }
     :nudge(pin, arrow) => {
       notch = drawn_notch(tab)
       tab.press_in(pin.label(), arrow.name)
@@ -126,13 +134,19 @@ fn drag(tab: BrowserTab, edit model: Model, pivot: Pivot, shifts: [Point], endin
 fn random_steps(seed: u64, count: Int, has_drags: Bool) -> List<Step> {
   var dice = random.new(seed), steps = List<Step>()
   while steps.size < count {
-    match dice.below(if has_drags { 16 } else { 10 }) {
+    match dice.below(if has_drags { 18 } else { 12 }) {
       0..=2 => steps.push(:slide(Bar.all[dice.below(7)], dice.below(241) - 120))
       3..=5 => steps.push(:nudge(design.pins[dice.below(10)], Arrow.all[dice.below(4)]))
       6 => steps.push(:choose(Species.all[dice.below(4)]))
       7 => steps.grow_by(1 + dice.below(4), :undo)
       8 => steps.grow_by(1 + dice.below(3), :redo)
       9 => steps.push(:snap)
+      10..=11 => {
+        knob = Knob.all[dice.below(4)]
+        steps.push(
+          :tune(knob, knob.least + knob.step * dice.below((knob.most - knob.least) / knob.step + 1))
+        )
+      }
       else => {
         near = Point { x: F64(dice.below(21) - 10), y: F64(dice.below(21) - 10) } * 2.0
         steps.push(

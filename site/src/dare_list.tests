@@ -40,3 +40,11 @@ test "moving the sponge calls the dare off, even while the jaws are in flight" {
   wait(2s)
   expect done(tab) == [] and tab.count(css("li [aria-pressed=true]")) == 0
 }
+
+test "a stronger sling wins the dare for speed" {
+  tab = open_tab("/")
+  tab.click(css("strong", text: "Catch it at 4 m/s"))
+  tab.type(role(:field, "Sling strength"), "4600")
+  snap_and_wait(tab)
+  expect done(tab) == ["First bite", "Catch it at 4 m/s"]
+}

@@ -48,11 +48,11 @@ pub table Band | peg: Pivot  | joint: Joint {
 }
 
 // What can be tuned, in the order of the sliders. A band pulls only when it's past its length.
-pub table Knob | label: Str | band: Band | unit: Str | least: Int | most: Int | step: Int {
-  sling_length | "Sling length" | :sling | "mm" | 100 | 500 | 1
-  sling_strength | "Sling strength" | :sling | "N/m" | 500 | 6000 | 100
-  return_length | "Return length" | :recoil | "mm" | 100 | 500 | 1
-  return_strength | "Return strength" | :recoil | "N/m" | 0 | 1000 | 20
+pub table Knob    | label: Str        | band: Band | unit: Str | least: Int | most: Int | step: Int {
+  sling_length    | "Sling length"    | :sling     | "mm"      | 100        | 500       | 1
+  sling_strength  | "Sling strength"  | :sling     | "N/m"     | 500        | 6000      | 100
+  return_length   | "Return length"   | :recoil    | "mm"      | 100        | 500       | 1
+  return_strength | "Return strength" | :recoil    | "N/m"     | 0          | 1000      | 20
 }
 
 pub type Slack = Int where 100 <= it <= 500
@@ -66,8 +66,12 @@ pub data Tuning {
   return_strength: ReturnStrength,
 }
 
-pub const usual_bands =
-  Tuning { sling_length: 313, sling_strength: 2300, return_length: 200, return_strength: 80 }
+pub const usual_bands = Tuning {
+  sling_length: 313,
+  sling_strength: 2300,
+  return_length: 200,
+  return_strength: 80,
+}
 
 pub fn Tuning.get(self, knob: Knob) -> Int {
   match knob {
@@ -83,7 +87,9 @@ pub fn Tuning.turned(self, knob: Knob, value: Int) -> Tuning? {
   claim (result is not none)
     == (knob.least <= value <= knob.most and (value - knob.least) % knob.step == 0)
   claim if result is some(after) {
-    every other: Knob { after.get(other) == if other == knob { value } else { @get(other) } }
+    every other: Knob {
+      after.get(other) == if other == knob { value } else { @get(other) }
+    }
   }
 
   match knob {
@@ -133,6 +139,22 @@ pub fn Design.place(self, pivot: Pivot) -> Point {
 }
 
 pub fn Design.length(self, bar: Bar) -> F64 { F64(@bars[Int(bar)]) }
+
+pub type Slider = bar(Bar) | knob(Knob)
+
+pub fn Slider.label(self) -> Text {
+  match self {
+    :bar(bar) => bar.label
+    :knob(knob) => knob.label
+  }
+}
+
+pub fn Design.setting(self, slider: Slider) -> Int {
+  match slider {
+    :bar(bar) => @bars[Int(bar)]
+    :knob(knob) => @bands.get(knob)
+  }
+}
 
 pub const goblin = Design {
   pivots: [

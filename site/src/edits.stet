@@ -1,15 +1,32 @@
 // The changes that a visitor can ask for, and which bar is blamed when one can't be made.
-import ./design { Bar, Bend, Design, Joint, Length, Pin, Pivot, Spot }
+import ./design { Bar, Bend, Design, Joint, Length, Pin, Pivot, Slider, Spot, Tuning }
 import ./geometry { Point, distance, sidedness }
 import ./linkage { Linkage, assemble }
 import ./pose { Notch, Pose, Refusal }
 
 // A pin is moved while the jaws are held at some notch.
-pub type Edit = move(Pin, to: Point, notch: Notch) | resize(Bar, Length) | load(Design)
+pub type Edit =
+  | move(Pin, to: Point, notch: Notch)
+  | resize(Bar, Length)
+  | tune(Tuning)
+  | load(Design)
+
+// The edit that puts a slider at a value. It's none for a value that the slider can't give.
+pub fn for_slider(plan: Design, slider: Slider, value: Int) -> Edit? {
+  match slider {
+    :bar(bar) => :resize(bar, try Length.of(value))
+    :knob(knob) => :tune(try plan.bands.turned(knob, value))
+  }
+}
 
 pub fn apply(before: Linkage, change: Edit) -> Linkage fails Refusal {
   claim if succeeds { is_carried_out(change, result.design) }
   claim if succeeds { leaves_the_rest(change, before.design, result.design) }
+
+  // Tuning is never refused, and leaves the stroke as it was.
+  claim if change is :tune(_) {
+    succeeds and result.back == before.back and result.front == before.front
+  }
 
   // An edit is refused only for a drag to a mirror position, or a design that can't be assembled.
   claim if is_mirroring(before, change) { fails Refusal { fault: :mirrored, .. } }
@@ -29,6 +46,7 @@ spec fn is_carried_out(change: Edit, after: Design) -> Bool {
     :move(:pivot(pivot), to, _) => after.pivots[Int(pivot)] == nearest_spot(to)
     :move(:joint(_), _, _) => true  // Where a dragged joint ends up is left to the tests.
     :resize(bar, length) => after.bars[Int(bar)] == length
+    :tune(bands) => after.bands == bands
     :load(plan) => identical(after, plan)
   }
 }
@@ -43,6 +61,7 @@ spec fn leaves_the_rest(change: Edit, before: Design, after: Design) -> Bool {
     })
     and (moves(change, :joint(:upper_tip)) or after.upper_bend == before.upper_bend)
     and (moves(change, :joint(:lower_tip)) or after.lower_bend == before.lower_bend)
+    and (change is :tune(_) or after.bands == before.bands)
 }
 
 spec fn moves(change: Edit, pin: Pin) -> Bool { change is :move(dragged, _, _) and dragged == pin }
@@ -75,6 +94,7 @@ fn redraw(before: Linkage, change: Edit) -> Design fails Refusal {
     :move(:pivot(pivot), to, _) => plan.pivots[Int(pivot)] = nearest_spot(to)
     :move(:joint(joint), to, notch) => move_joint(edit plan, before.pose(notch), joint, to, notch)
     :resize(bar, length) => plan.bars[Int(bar)] = length
+    :tune(bands) => plan.bands = bands
     :load(other) => plan = other
   }
 

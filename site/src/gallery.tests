@@ -1,5 +1,5 @@
-import test_tabs { css, open_tab }
-import ./reading { drawn_lengths, goblin_lengths, place_of }
+import test_tabs { css, open_tab, role }
+import ./reading { drawn_lengths, figures, goblin_lengths, place_of }
 import ./snap
 
 test "every ready-made design shuts on a full pull" {
@@ -20,4 +20,19 @@ test "choosing a species, even twice, is one step, and Undo brings back one's ow
 
   tab.click("Undo")
   expect drawn_lengths(tab) == goblin_lengths and place_of(tab, "Ear pivot").y == 195.0
+}
+
+test "a tuned shark is no species, and choosing one sets the usual bands" with test_tabs {
+  kind = each(Species.all)
+  tab = open_tab("/")
+  tab.click("Strange jaws")
+  expect tab.texts(css(".gallery [aria-pressed=true] strong")) == ["Goblin shark"]
+  tab.type(role(:field, "Return strength"), "1000")
+  expect figures(tab) == ["163 mm", "2.4 m/s", "68°", "never"]
+  expect tab.count(css(".gallery [aria-pressed=true]")) == 0
+
+  tab.click(kind.label)
+  expect tab.texts(css(".tuning")) == ["313 mm", "2300 N/m", "200 mm", "80 N/m"]
+  tab.click("Undo")
+  expect tab.value(role(:field, "Return strength")) == "1000"
 }

@@ -1,6 +1,6 @@
 // Turns gestures into changes to the exhibit. There's one at a time, in the tank or on a slider.
 import ./bench
-import ./design { Bar, Length, Pin }
+import ./design { Bar, Pin, Slider }
 import ./edits { Edit }
 import ./exhibit
 import ./geometry { Point }
@@ -13,7 +13,7 @@ pub type Thing = ring | bar(Bar) | pin(Pin) | sponge(taken_from: Point)
 data Grip { thing: Thing, pointer: Int, from: Point, notch: pose.Notch }
 
 // `tugging` is holding the ring with the keys.
-type Gesture = idle | gripping(Grip) | sliding(Bar) | tugging
+type Gesture = idle | gripping(Grip) | sliding(Slider) | tugging
 
 var gesture = Gesture.idle
 live grip: Grip? = if @gesture is :gripping(held) { held } else { none }
@@ -81,17 +81,19 @@ pub fn cancel() {
   finish()
 }
 
-pub fn slide(bar: Bar, length: Length) {
+pub fn slide(slider: Slider, value: Int) {
+  change = edits.for_slider(bench.jaws.design, slider, value) else return
+
   // Another finger may still be on a pin or another slider, and this attempt would replace its own.
-  if @gesture != :sliding(bar) { finish() }
-  @gesture = :sliding(bar)
+  if @gesture != :sliding(slider) { finish() }
+  @gesture = :sliding(slider)
   exhibit.relax()
-  bench.attempt(:resize(bar, length))
+  bench.attempt(change)
 }
 
 // Another finger may have begun a gesture since this slider last moved, and that one goes on.
-pub fn leave_slider(bar: Bar) {
-  if @gesture == :sliding(bar) { finish() }
+pub fn leave_slider(slider: Slider) {
+  if @gesture == :sliding(slider) { finish() }
 }
 
 pub fn tug(notches: Int) {

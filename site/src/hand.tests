@@ -13,6 +13,8 @@ table Area | topic: Str     | controls: Str {
 }
 
 fn controls_in(tab: BrowserTab, area: Area) -> List<BoundingBox> {
+  // A finger can't reach a control that's below the window.
+  tab.resize(1440, 900)
   tab.click(area.topic)
   tab.bounding_boxes(css(area.controls))
 }

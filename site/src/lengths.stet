@@ -1,42 +1,76 @@
-// A slider for the length of each bar.
+// A slider for the length of each bar, and for the length and the strength of each band.
 import ./bench
-import ./design { Bar, Length }
+import ./design { Band, Bar, Knob, Slider }
 import ./hand
 
-// The bar whose slider is in use, which is lit up in the tank.
-pub var pointed: Bar? = none
+// The slider that's in use, whose bar or band is lit up in the tank.
+var pointed: Slider? = none
+
+fn is_lit(slider: Slider) -> Bool { @pointed == slider }
+
+pub live lit_bars = Bar.all.filter(bar => is_lit(:bar(bar)))
+pub live lit_bands: List<Band> = Knob.all.filter(knob => is_lit(:knob(knob))).map(knob => knob.band)
 
 pub view Lengths() {
   <section>
-    <h2>"Lengthen a bar"</h2>
-    for bar in Bar.all { <Slider bar={bar}/> }
+    <h2>"Lengthen a bar " <small>"Bars are cartilage"</small></h2>
+    for bar in Bar.all {
+      <Row
+        slider={:bar(bar)}
+        least={design.shortest}
+        most={design.longest}
+        is_held={hand.holding == some(:bar(bar))}
+        is_refused={bench.refusal?.bar == bar}
+      />
+    }
+    <h2>"Tune a band " <small>"Bands are ligaments"</small></h2>
+    for knob in Knob.all {
+      <Row
+        slider={:knob(knob)}
+        least={knob.least}
+        most={knob.most}
+        step={knob.step}
+        unit={knob.unit}
+      />
+    }
   </section>
 }
 
-view Slider(bar: Bar) {
-  length: Int = bench.jaws.design.bars[Int(bar)]
+view Row(
+  slider: Slider,
+  least: Int,
+  most: Int,
+  step: Int = 1,
+  unit: Str = "mm",
+  is_held: Bool = false,
+  is_refused: Bool = false,
+) {
+  setting = bench.jaws.design.setting(slider)
 
   <label
-    class.pointed={@pointed == bar or hand.holding == some(:bar(bar))}
-    class.refused={bench.refusal?.bar == bar}
-    on.pointerenter={@pointed = bar}
+    class.pointed={is_lit(slider) or is_held}
+    class.refused={is_refused}
+    on.pointerenter={@pointed = slider}
     on.pointerleave={@pointed = none}
   >
-    <span>{bar.label}</span>
+    <span>{slider.label()}</span>
     // A browser may send no change event once a refused length has been set back.
     <input
       type="range"
-      aria-label={bar.label}
-      min={design.shortest}
-      max={design.longest}
-      value={length}
-      on.input={if Length.of(value) is some(wanted) { hand.slide(bar, wanted) }}
-      on.change={hand.leave_slider(bar)}
-      on.pointerup={hand.leave_slider(bar)}
-      on.pointercancel={hand.leave_slider(bar)}
-      on.focus={@pointed = bar}
+      aria-label={slider.label()}
+      min={least}
+      max={most}
+      step={step}
+      value={setting}
+      on.input={hand.slide(slider, value)}
+      on.change={hand.leave_slider(slider)}
+      on.pointerup={hand.leave_slider(slider)}
+      on.pointercancel={hand.leave_slider(slider)}
+      on.focus={@pointed = slider}
       on.blur={@pointed = none}
     />
-    <span class="length">"{length} mm"</span>
+    <span class={if slider is :bar(_) { "length" } else { "tuning" }}>
+      "{setting} {unit}"
+    </span>
   </label>
 }

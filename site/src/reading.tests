@@ -1,6 +1,6 @@
 // Helps the page tests to read the drawing back, and to take hold of things in it.
-import test_tabs { BrowserTab, css }
-import ./design { Bar, Design, Pivot, Spot }
+import test_tabs { BrowserTab, css, role }
+import ./design { Bar, Design, Knob, Pivot, Spot }
 import ./geometry { Point, distance }
 
 pub fn read_point(text: Str) -> Point {
@@ -67,7 +67,21 @@ pub fn marked_bars(tab: BrowserTab) -> List<Bar> {
   Bar.all.filter(bar => tab.count(css(".refused[data-bar={bar.name}]")) == 1)
 }
 
-// The whole design, measured from the drawing.
+// The labels of the sliders that are lit up, and then the names of the bars and bands that are.
+pub fn lit(tab: BrowserTab) -> List<Text> {
+  var names = tab.texts(css("label.pointed > span:first-child"))
+  for band in design.Band.all {
+    if tab.count(css(".halo.lit + [data-band={band.name}]")) == 1 { names.push(band.name) }
+  }
+
+  for bar in Bar.all {
+    if tab.count(css(".lit[data-bar={bar.name}]")) == 1 { names.push(bar.name) }
+  }
+
+  names
+}
+
+// The whole design, measured from the drawing, with the bands as their sliders have them.
 pub fn drawn_design(tab: BrowserTab) -> Design {
   var plan = design.goblin
   for pivot in Pivot.all {
@@ -83,6 +97,11 @@ pub fn drawn_design(tab: BrowserTab) -> Design {
   for i, span in spans { plan.bars[i] = whole(span.length()) }
   plan.upper_bend = whole(angle(spans[Int(Bar.cheek)], spans[Int(Bar.upper_jaw)]))
   plan.lower_bend = whole(angle(spans[Int(Bar.lever)] * -1.0, spans[Int(Bar.lower_jaw)]))
+  for knob in Knob.all {
+    value = tab.value(role(:field, knob.label)).to_int() else panic("that isn't a number")
+    plan.bands = plan.bands.turned(knob, value) else panic("a slider is off its scale")
+  }
+
   plan
 }
 

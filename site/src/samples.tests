@@ -40,5 +40,8 @@ pub fn with_bands(
   return_strength: design.ReturnStrength,
   of: Design = goblin,
 ) -> Design {
-  Design { ..of, bands: design.Tuning { sling_length, sling_strength, return_length, return_strength } }
+  Design {
+    ..of,
+    bands: design.Tuning { sling_length, sling_strength, return_length, return_strength },
+  }
 }

@@ -7,7 +7,7 @@ polyline, .band { fill: none; stroke-linecap: round }
 
 .bar { cursor: grab }
 .halo { stroke: white; stroke-width: 38; stroke-opacity: 0 }
-.lit .halo { stroke-opacity: 0.35 }
+.lit .halo, .halo.lit { stroke-opacity: 0.35 }
 
 /* A refused bar is striped as well as red, for those who can't tell the color. */
 .refused .halo { stroke: var(--refused); stroke-opacity: 0.4 }

@@ -19,12 +19,16 @@ pub view Cartilage(bar: Bar, now: Pose, is_lit: Bool, is_refused: Bool, ...g) {
 }
 
 // A band gets thinner as it's stretched, and goes wavy when it's slack.
-pub view Ligament(band: Band, tuning: Tuning, now: Pose) {
+pub view Ligament(band: Band, tuning: Tuning, now: Pose, is_lit: Bool) {
   (peg, joint) = (now.pivot(band.peg), now.joint(band.joint))
   stretch = bands.stretch(tuning, band, now)
 
+  if is_lit {
+    <polyline class="halo lit" points={svg.points([peg, joint])}/>
+  }
   <path
     class="band"
+    class.lit={is_lit}
     class.slack={stretch < 0.0}
     data-band={band.name}
     transform={svg.along(peg, joint)}

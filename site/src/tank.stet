@@ -38,13 +38,18 @@ pub view Tank(skin_percent: Int) {
       opacity={if bench.refusal is none { min(2.05 - 2.0 * skin_opacity, 1.0) } else { 1.0 }}
     >
       for band in Band.all {
-        <skeleton.Ligament band={band} tuning={bench.jaws.design.bands} now={exhibit.now}/>
+        <skeleton.Ligament
+          band={band}
+          tuning={bench.jaws.design.bands}
+          now={exhibit.now}
+          is_lit={lengths.lit_bands.has(band)}
+        />
       }
       for bar in Bar.all {
         <skeleton.Cartilage
           bar={bar}
           now={exhibit.now}
-          is_lit={lengths.pointed == bar}
+          is_lit={lengths.lit_bars.has(bar)}
           is_refused={bench.refusal?.bar == bar}
           on.pointerdown={hand.touch(:bar(bar))}
           on.pointermove={}

@@ -72,3 +72,9 @@ test "however slow a snap is, a strobe catches the pose at each flash, and no ot
   extra = caught.count(flash => not wanted.has(flash))
   expect missing == 0 and extra == 0
 }
+
+test "the dots follow the tuned bands, so a snap of 149 ms has 15" {
+  tab = open_tab("/")
+  tab.type(role(:field, "Sling strength"), "4600")
+  expect tab.count(css(".flash.upper_tip")) == 15
+}
