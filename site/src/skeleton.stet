@@ -32,7 +32,7 @@ pub view Ligament(band: Band, tuning: Tuning, now: Pose, is_lit: Bool) {
     class.slack={stretch < 0.0}
     data-band={band.name}
     transform={svg.along(peg, joint)}
-    d={wave(distance(peg, joint), flesh.sway(stretch))}
+    d={wave(distance(peg, joint), flesh.sway(tuning, band, stretch))}
     stroke-width={flesh.girth(tuning, band, stretch)}
   />
 }

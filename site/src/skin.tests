@@ -1,10 +1,10 @@
-import test_tabs { BrowserTab, css, open_tab, wait }
-import ./design { Design }
+import test_tabs { BrowserTab, css, open_tab, role, wait }
+import ./design { Design, Knob, Tuning }
 import ./geometry { distance, distance_to_segment, polar }
 import ./linkage
 import ./reading { attribute_of, ends_of, read_point }
 import ./recipe
-import ./samples { Tweak, tweaked, with_pivot }
+import ./samples { Tweak, tweaked, with_bands, with_pivot }
 import ./species { Species }
 
 with test_tabs
@@ -97,8 +97,24 @@ test "the skin covers a band that's as slack as can be, or is pegged in a far co
   expect uncovered_in_a_snap(with_pivot(peg, x, y)) == []
 }
 
-test "the skin covers the bars and bands of invented jaws" (tweaks: [Tweak; 4]) {
+test "the skin covers the bars and bands of invented jaws" (tweaks: [Tweak; 4], bands: Tuning) {
   set_time_limit(120s)
-  shark = linkage.assemble(tweaked(tweaks)) catch _ { return }
+  shark = linkage.assemble(Design { ..tweaked(tweaks), bands }) catch _ { return }
   expect uncovered_in_a_snap(shark.design) == []
+}
+
+test "the skin covers the strongest bands, whether they're slack or taut" {
+  expect uncovered_in_a_snap(with_bands(each(100, 500), 6000, each(100, 500), 1000)) == []
+}
+
+test "a band is drawn thicker for each step of its strength" {
+  knob = each(Knob.sling_strength, Knob.return_strength)
+  tab = open_tab("/")
+  var thinner = 0.0
+  for strength in knob.least..=knob.most by knob.step {
+    tab.type(role(:field, knob.label), "{strength}")
+    drawn = half_width(tab, "[data-band={knob.band.name}]")
+    expect drawn > thinner
+    thinner = drawn
+  }
 }
