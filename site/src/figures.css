@@ -12,6 +12,7 @@ dt, figcaption { margin: 0; color: var(--faint); font-size: 0.8rem }
 dd { margin: 0; white-space: nowrap }
 .amount { font: 1.6rem/1.3 var(--font-heading) }
 .note { color: var(--faint); font-size: 0.75rem }
+.reason { color: var(--sponge); font-size: 0.75rem; white-space: normal }
 .gain { color: var(--ghost); font-size: 0.75rem }
 
 figure { flex: 1 1 12rem; max-width: 16rem; margin: 0 }

@@ -1,6 +1,7 @@
 // What a full pull does, beside what it does for the goblin shark.
 import ./bench
 import ./geometry { Point }
+import ./rescue
 import ./snap { Snap }
 import ./svg
 
@@ -23,10 +24,12 @@ pub view Figures() {
         places={1}
       />
       <Figure name="Widest gape" amount={mine.widest_gape()} usual={usual.widest_gape()} unit="°"/>
-      if mine.shuts {
-        <Figure name="Shuts in" amount={mine.end().ms} usual={usual.end().ms} unit=" ms"/>
+      if rescue.diagnose(bench.jaws, mine) is some(reason) {
+        <div>
+          <dt>"Shuts"</dt><dd class="amount">"never"</dd><dd class="reason">{reason.words}</dd>
+        </div>
       } else {
-        <div><dt>"Shuts"</dt><dd class="amount">"never"</dd></div>
+        <Figure name="Shuts in" amount={mine.end().ms} usual={usual.end().ms} unit=" ms"/>
       }
     </dl>
     <SpeedChart mine={mine}/>

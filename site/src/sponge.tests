@@ -1,5 +1,7 @@
 import test_tabs { BrowserTab, css, open_tab, wait }
 import ./reading { caption, grab, grab_ring, move_to }
+import ./recipe
+import ./samples
 
 with test_tabs
 
@@ -62,4 +64,19 @@ test "a snap that's interrupted catches nothing" {
   tab.press_in(each("Ear pivot", "Sponge"), "down")
   wait(2s)
   expect caption(tab).starts_with("Pull the green ring")
+}
+
+test "a snap that's cut short misses the sponge by as much at any playback speed" {
+  set_time_limit(120s)
+  (pace, seconds) = each(("Real time", 2), ("Slow", 8), ("Very slow", 32))
+  tab = open_tab("/?jaws={recipe.write(samples.with_bands(410, 500, 200, 0))}")
+  tab.set_frame_rate(10)
+  tab.click(pace)
+  tab.click("Snap")
+  wait(1s * seconds)
+  expect caption(tab) == "Snap!"
+  wait(1200ms)
+
+  // At notch 229 the teeth are 61.2 mm from the middle of the sponge, whose radius is 26 mm.
+  expect caption(tab) == "Missed by 36 mm."
 }
