@@ -19,7 +19,8 @@ pub fn sway(tuning: Tuning, band: Band, stretch: F64) -> F64 {
   min(1.5 * max(-stretch, 0.0).sqrt(), min(widest_sway, room))
 }
 
-// However strong, taut or slack a band is, it's inside its sleeve. None can stretch 2 m in this tank.
+// However strong, taut or slack a band is, it's inside its sleeve. None can stretch 2 m in this
+// tank.
 pub proof fn sleeves_are_wide_enough(tuning: Tuning, band: Band, stretch: F64) {
   require stretch.abs() <= 2000.0
 
