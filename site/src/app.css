@@ -1,7 +1,7 @@
 /* The tank grows with the window, until it would push its figures off the bottom. */
 main {
   display: grid;
-  grid-template-columns: minmax(0, max(40rem, (100dvh - 16rem) / 0.6)) 22.8rem;
+  grid-template-columns: minmax(0, max(40rem, (100dvh - 17.8rem) / 0.6)) 22.8rem;
   justify-content: center;
   gap: 0.75rem 1rem;
   padding: 0.9rem 1.25rem;

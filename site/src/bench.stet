@@ -1,7 +1,9 @@
-// The state of the design: what's built, what was built before, and what has just been refused.
+// The state of the design: what's built, what was built before, and what has just been refused or
+// cured.
 import ./design { Design }
 import ./edits { Edit }
 import ./pose { Refusal }
+import ./rescue { Cure }
 import ./snap
 import ./species { Species }
 import ./workshop { Workshop }
@@ -11,11 +13,15 @@ pub const goblin_shark = Species.goblin.jaws()
 pub var shop = Workshop(goblin_shark)
 pub var refusal: Refusal? = none
 
+// What came of Make it shut, until the visitor's next action.
+pub type Rescue = untried | cured(Cure) | incurable
+pub var last_rescue = Rescue.untried
+
 pub live jaws = @shop.shown
 pub live full_snap = snap.release(@jaws, @jaws.back)
 
 pub fn attempt(change: Edit) {
-  @refusal = none
+  forget_notices()
   @shop.attempt(change) catch problem { @refusal = problem }
 }
 
@@ -26,19 +32,36 @@ pub fn start_from(plan: Design) {
 
 pub fn keep() { @shop.keep() }
 
-pub fn forget_refusal() { @refusal = none }
+pub fn make_it_shut() {
+  forget_notices()
+  cure = rescue.find_cure(@shop.shown.design) else {
+    @last_rescue = :incurable
+    return
+  }
+
+  @shop.attempt(:load(cure.design)) catch _ { panic("a cure doesn't fit") }
+  keep()
+  @last_rescue = :cured(cure)
+}
+
+pub fn forget_rescue() { @last_rescue = :untried }
+
+pub fn forget_notices() {
+  @refusal = none
+  forget_rescue()
+}
 
 pub fn abandon() {
-  @refusal = none
+  forget_notices()
   @shop.abandon()
 }
 
 pub fn undo() {
-  @refusal = none
+  forget_notices()
   @shop.undo()
 }
 
 pub fn redo() {
-  @refusal = none
+  forget_notices()
   @shop.redo()
 }

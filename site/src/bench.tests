@@ -5,6 +5,8 @@ import ./design { Bar, Knob, Pin, Pivot, goblin }
 import ./geometry { Point, distance }
 import ./linkage { Linkage, assemble }
 import ./reading { drawn_design, flaws, marked_bars, place_of }
+import ./rescue
+import ./snap
 
 type Ending = lift | escape | undo
 
@@ -17,6 +19,7 @@ type Step =
   | undo
   | redo
   | snap
+  | make_it_shut
 
 table Arrow | x: F64 | y: F64 {
   left      | -5.0   | 0.0
@@ -95,6 +98,12 @@ fn take_step(tab: BrowserTab, edit model: Model, step: Step) {
       tab.press_in("Snap", "ctrl+shift+z")
       (model.at, model.marked) = (min(model.at + 1, model.versions.size - 1), [])
     }
+    :make_it_shut => {
+      if snap.release(shark, shark.back).shuts { return }
+      tab.click("Make it shut")
+      model.marked = []
+      model.keep(rescue.find_cure(shark.design)?.design)
+    }
     :snap => {
       // This ends with the jaws in flight, so the next step interrupts them.
       tab.click("Snap")
@@ -134,19 +143,13 @@ fn drag(tab: BrowserTab, edit model: Model, pivot: Pivot, shifts: [Point], endin
 fn random_steps(seed: u64, count: Int, has_drags: Bool) -> List<Step> {
   var dice = random.new(seed), steps = List<Step>()
   while steps.size < count {
-    match dice.below(if has_drags { 18 } else { 12 }) {
+    match dice.below(if has_drags { 16 } else { 10 }) {
       0..=2 => steps.push(:slide(Bar.all[dice.below(7)], dice.below(241) - 120))
       3..=5 => steps.push(:nudge(design.pins[dice.below(10)], Arrow.all[dice.below(4)]))
       6 => steps.push(:choose(Species.all[dice.below(4)]))
       7 => steps.grow_by(1 + dice.below(4), :undo)
       8 => steps.grow_by(1 + dice.below(3), :redo)
       9 => steps.push(:snap)
-      10..=11 => {
-        knob = Knob.all[dice.below(4)]
-        steps.push(
-          :tune(knob, knob.least + knob.step * dice.below((knob.most - knob.least) / knob.step + 1))
-        )
-      }
       else => {
         near = Point { x: F64(dice.below(21) - 10), y: F64(dice.below(21) - 10) } * 2.0
         steps.push(
@@ -159,25 +162,45 @@ fn random_steps(seed: u64, count: Int, has_drags: Bool) -> List<Step> {
   steps
 }
 
+// After every five steps comes a turn of a band's slider, and a rescue if that's on offer.
+fn with_tuning(steps: [Step], seed: u64) -> List<Step> {
+  var dice = random.new(seed), mixed = List<Step>()
+  for five in steps.chunks(5) {
+    mixed.extend(five)
+    knob = Knob.all[dice.below(4)]
+    places = (knob.most - knob.least) / knob.step + 1
+    mixed.push(:tune(knob, knob.least + knob.step * dice.below(places)))
+    mixed.push(:make_it_shut)
+  }
+
+  mixed
+}
+
 test "through a long visit, the page shows the right design and marks the right bar"
     with test_tabs {
-  set_time_limit(240s)
+  set_time_limit(360s)
 
   // Drags need Chromium, which is slower.
   (seed, count, has_drags) = each((1, 150, false), (2, 150, false), (3, 50, true))
   tab = open_tab("/")
   tab.set_frame_rate(4)
   tab.click("Strange jaws")
-  var model = Model {}, refusals = 0
-  for step in random_steps(u64(seed), count, has_drags) {
+  var model = Model {}, refusals = 0, cures = 0
+  for step in with_tuning(random_steps(u64(seed), count, has_drags), u64(seed)) {
     take_step(tab, edit model, step)
     expect drawn_design(tab) == model.versions[model.at]
     expect marked_bars(tab) == model.marked
     expect flaws(tab) == []
     expect tab.is_disabled("Undo") == (model.at == 0)
     expect tab.is_disabled("Redo") == (model.at == model.versions.size - 1)
+    expect tab.is_visible("Make it shut") == not snap.release(model.jaws(), model.jaws().back).shuts
+    if reading.caption(tab).ends_with("Now it shuts.") {
+      expect not tab.is_visible("Make it shut")
+      cures += 1
+    }
+
     refusals += model.marked.size
   }
 
-  expect refusals >= 3 and model.versions.size > 5
+  expect refusals >= 3 and cures >= 1 and model.versions.size > 5
 }

@@ -11,6 +11,10 @@ pub view Caption() {
     if bench.refusal is some(refusal) {
       <strong>"That won’t fit. "</strong>
       {edits.explain(refusal)}
+    } else if bench.last_rescue is :cured(cure) {
+      "{cure.slider.label()}: {cure.from} → {cure.to} mm. Now it shuts."
+    } else if bench.last_rescue is :incurable {
+      "No one length makes these jaws shut. Try Undo."
     } else if exhibit.rest == bench.jaws.back {
       "The sling isn’t pulling the jaws forward. Drag its green peg toward the snout."
     } else if exhibit.doing is :flying(_, _) {

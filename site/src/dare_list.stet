@@ -8,7 +8,7 @@ import ./prey
 
 fn choose(dare: Dare) {
   hand.finish()
-  bench.forget_refusal()
+  bench.forget_notices()
   exhibit.relax()
   prey.take_on(dare)
 }

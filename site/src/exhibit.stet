@@ -63,7 +63,7 @@ pub fn release() {
 pub action pull_and_release() {
   skip if running
 
-  bench.forget_refusal()
+  bench.forget_notices()
   prey.forget_outcome()
   from = @notch
   for step in 0..=25 {

@@ -1,6 +1,7 @@
 // What a full pull does, beside what it does for the goblin shark.
 import ./bench
 import ./geometry { Point }
+import ./hand
 import ./rescue
 import ./snap { Snap }
 import ./svg
@@ -15,22 +16,37 @@ pub view Figures() {
 
   <section class="figures" aria-label="After a full pull">
     <dl>
-      <Figure name="Thrust" amount={mine.thrust()} usual={usual.thrust()} unit=" mm"/>
-      <Figure
-        name="Top speed"
-        amount={mine.top_speed()}
-        usual={usual.top_speed()}
-        unit=" m/s"
-        places={1}
-      />
-      <Figure name="Widest gape" amount={mine.widest_gape()} usual={usual.widest_gape()} unit="°"/>
-      if rescue.diagnose(bench.jaws, mine) is some(reason) {
-        <div>
-          <dt>"Shuts"</dt><dd class="amount">"never"</dd><dd class="reason">{reason.words}</dd>
-        </div>
-      } else {
-        <Figure name="Shuts in" amount={mine.end().ms} usual={usual.end().ms} unit=" ms"/>
-      }
+      <div><Figure name="Thrust" amount={mine.thrust()} usual={usual.thrust()} unit=" mm"/></div>
+      <div>
+        <Figure
+          name="Top speed"
+          amount={mine.top_speed()}
+          usual={usual.top_speed()}
+          unit=" m/s"
+          places={1}
+        />
+      </div>
+      <div>
+        <Figure
+          name="Widest gape"
+          amount={mine.widest_gape()}
+          usual={usual.widest_gape()}
+          unit="°"
+        />
+      </div>
+      // This takes the focus when its button goes.
+      <div class="shutting" tabindex="-1">
+        if rescue.diagnose(bench.jaws, mine) is some(reason) {
+          <dt>"Shuts"</dt>
+          <dd class="amount">"never"</dd>
+          <dd class="reason">{reason.words}</dd>
+          <dd class="cure">
+            <button class="small" on.click={hand.make_it_shut()}>"Make it shut"</button>
+          </dd>
+        } else {
+          <Figure name="Shuts in" amount={mine.end().ms} usual={usual.end().ms} unit=" ms"/>
+        }
+      </div>
     </dl>
     <SpeedChart mine={mine}/>
   </section>
@@ -40,16 +56,14 @@ view Figure(name: Str, amount: F64, usual: F64, unit: Str, places: u8 = 0) {
   // Rounding first makes the difference agree with the figures that are shown.
   gain = amount.round_to(places) - usual.round_to(places)
 
-  <div>
-    <dt>{name}</dt>
-    <dd class="amount">"{amount.to_fixed(places)}{unit}"</dd>
-    if gain != 0.0 {
-      sign = if gain > 0.0 { "+" } else { "−" }
-      <dd class="gain">"{sign}{gain.abs().to_fixed(places)} vs. goblin"</dd>
-    } else {
-      <dd class="note">"on a full pull"</dd>
-    }
-  </div>
+  <dt>{name}</dt>
+  <dd class="amount">"{amount.to_fixed(places)}{unit}"</dd>
+  if gain != 0.0 {
+    sign = if gain > 0.0 { "+" } else { "−" }
+    <dd class="gain">"{sign}{gain.abs().to_fixed(places)} vs. goblin"</dd>
+  } else {
+    <dd class="note">"on a full pull"</dd>
+  }
 }
 
 view SpeedChart(mine: Snap) {

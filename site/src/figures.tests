@@ -1,8 +1,9 @@
 // The expected figures come from a separate calculation, which stepped the equation of motion
 // through time instead of balancing energy. Its times, 216.6 and 230.6 ms, are 0.15 ms longer than
 // those taken a notch at a time, which is just enough to round the other way.
-import test_tabs { css, open_tab, role }
-import ./reading { figures, points_of }
+import test_tabs { BrowserTab, css, open_tab, role, wait }
+import ./design
+import ./reading { caption, drawn_design, figures, lit, marked_bars, points_of }
 import ./recipe
 import ./samples { with_bands, with_bar }
 
@@ -54,4 +55,108 @@ test "teeth that can't meet come before a sling that doesn't pull" {
   tab.type(role(:field, "Cheek bar"), "210")
   tab.type(role(:field, "Sling length"), "450")
   expect figures(tab)[0] == "0 mm" and tab.texts(css(".reason")) == ["The teeth can't meet"]
+}
+
+fn set(tab: BrowserTab, label: Str, value: Int) { tab.type(role(:field, label), "{value}") }
+
+test "Make it shut is there only while the jaws never shut, and is one step to undo" {
+  from = each(380, 450)
+  tab = open_tab("/")
+  set(tab, "Sling strength", 4600)
+  expect not tab.is_visible("Make it shut")
+  tab.click("Undo")
+  set(tab, "Sling length", from)
+  expect tab.is_visible("Make it shut")
+
+  tab.click("Make it shut")
+  expect drawn_design(tab) == with_bands(353, 2300, 200, 80)
+  expect figures(tab) == ["269 mm", "2.0 m/s", "68°", "440 ms"]
+    and not tab.is_visible("Make it shut")
+  expect caption(tab) == "Sling length: {from} → 353 mm. Now it shuts."
+  expect lit(tab) == ["Sling length", "sling"]
+  expect tab.address().ends_with("-353-2300-200-80")
+
+  tab.click("Undo")
+  expect drawn_design(tab) == with_bands(from, 2300, 200, 80) and lit(tab) == []
+  tab.click("Redo")
+  expect drawn_design(tab) == with_bands(353, 2300, 200, 80) and lit(tab) == []
+}
+
+test "a bar that's cured lights up, even under solid skin" {
+  tab = open_tab("/")
+  set(tab, "Skin", 100)
+  set(tab, "Cheek bar", 220)
+  tab.click("Make it shut")
+  expect drawn_design(tab) == with_bar(:strut, 208, of: with_bar(:cheek, 220))
+  expect figures(tab) == ["343 mm", "3.1 m/s", "62°", "251 ms"]
+  expect caption(tab) == "Throat strut: 217 → 208 mm. Now it shuts."
+  expect lit(tab) == ["Throat strut", "strut"] and tab.attribute(css(".works"), "opacity") == "1"
+}
+
+test "a snap that was cut short is cured just in time, and then catches the sponge" {
+  tab = open_tab("/")
+  set(tab, "Sling strength", 500)
+  set(tab, "Return strength", 0)
+  set(tab, "Sling length", 410)
+  tab.click("Real time")
+  tab.click("Make it shut")
+  expect drawn_design(tab) == with_bands(400, 500, 200, 0) and figures(tab)[3] == "1950 ms"
+  tab.set_frame_rate(10)
+  tab.click("Snap")
+  wait(3200ms)
+  expect caption(tab).starts_with("Caught it!")
+}
+
+test "with no cure, nothing changes, no bar is marked, and Redo is kept" {
+  stuck = with_bands(450, 2300, 200, 80, of: with_bar(:cheek, 210))
+  tab = open_tab("/")
+  set(tab, "Cheek bar", 210)
+  set(tab, "Sling length", 450)
+  set(tab, "Return length", 210)
+  tab.click("Undo")
+  set(tab, "Hanger", 40)
+  expect marked_bars(tab) == [:hanger]
+
+  tab.click("Make it shut")
+  expect caption(tab) == "No one length makes these jaws shut. Try Undo."
+  expect drawn_design(tab) == stuck and marked_bars(tab) == [] and lit(tab) == []
+  expect tab.is_enabled("Redo") and tab.is_focused("Make it shut")
+  tab.click("Undo")
+  expect drawn_design(tab) == with_bar(:cheek, 210) and caption(tab).starts_with("Pull the green")
+}
+
+test "when the button goes, the focus stays on its figure, and Tab goes on from there" {
+  tab = open_tab("/")
+  set(tab, "Sling length", 380)
+  tab.focus("Undo")
+  tab.press("tab")
+  expect tab.is_focused("Make it shut")
+  tab.press(each("enter", "space", "ctrl+z"))
+  expect not tab.is_visible("Make it shut") and tab.is_focused(css(".shutting"))
+  tab.press("tab")
+  expect tab.is_focused(role(:field, "Swing arm"))
+}
+
+test "Make it shut ends a drag where it is, and cures that design in a step of its own" {
+  tab = open_tab("/")
+  reading.carry(tab, "Sling peg", -80.0, 0.0)
+  dragged = drawn_design(tab)
+  tab.tap("Make it shut")
+  reading.move_to(tab, 700.0, 200.0)
+  tab.pointer_up()
+  expect drawn_design(tab).pivots == dragged.pivots and figures(tab)[3] != "never"
+  tab.click("Undo")
+  expect drawn_design(tab) == dragged
+  tab.click("Undo")
+  expect drawn_design(tab) == design.goblin
+}
+
+test "the reason and its button fit the page, and their coming moves no slider" {
+  tab = open_tab("/")
+  tab.resize(each(320, 441, 700, 1100, 1440), 900)
+  before = tab.bounding_box(css(".figures")).height
+  set(tab, "Sling length", 450)
+  expect tab.bounding_box(css(".figures")).height == before
+  expect not tab.overflows_horizontally(css("html"))
+    and not tab.overflows_horizontally(css(".shutting"))
 }

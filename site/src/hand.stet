@@ -36,7 +36,7 @@ pub fn press(event: PointerEvent) {
 
 fn take_hold(take next: Gesture) {
   finish()
-  bench.forget_refusal()
+  bench.forget_notices()
   exhibit.hold()
   @gesture = next
 }
@@ -118,6 +118,12 @@ pub fn make(change: Edit) {
   exhibit.relax()
   bench.attempt(change)
   bench.keep()
+}
+
+pub fn make_it_shut() {
+  finish()
+  exhibit.relax()
+  bench.make_it_shut()
 }
 
 pub fn nudge(pin: Pin, shift: Point) {

@@ -3,10 +3,13 @@ import ./bench
 import ./design { Band, Bar, Knob, Slider }
 import ./hand
 
-// The slider that's in use, whose bar or band is lit up in the tank.
+// The slider that's in use. It's lit up with its bar or band, as is one that has just cured the
+// bite.
 var pointed: Slider? = none
 
-fn is_lit(slider: Slider) -> Bool { @pointed == slider }
+fn is_lit(slider: Slider) -> Bool {
+  @pointed == slider or (bench.last_rescue is :cured(cure) and cure.slider == slider)
+}
 
 pub live lit_bars = Bar.all.filter(bar => is_lit(:bar(bar)))
 pub live lit_bands: List<Band> = Knob.all.filter(knob => is_lit(:knob(knob))).map(knob => knob.band)

@@ -15,6 +15,7 @@ import ./water { Water }
 
 pub view Tank(skin_percent: Int) {
   skin_opacity = F64(skin_percent) / 100.0
+  has_mark = bench.refusal is not none or bench.last_rescue is :cured(_)
 
   <svg
     id="tank"
@@ -32,11 +33,8 @@ pub view Tank(skin_percent: Int) {
     <Ring/>
     <Sponge/>
     <skeleton.Teeth plan={bench.jaws.design} now={exhibit.now}/>
-    // The works fade away as the skin over them turns solid, unless there's a marked bar to see.
-    <g
-      class="works"
-      opacity={if bench.refusal is none { min(2.05 - 2.0 * skin_opacity, 1.0) } else { 1.0 }}
-    >
+    // The works fade away as the skin over them turns solid, unless there's a mark on them to see.
+    <g class="works" opacity={if has_mark { 1.0 } else { min(2.05 - 2.0 * skin_opacity, 1.0) }}>
       for band in Band.all {
         <skeleton.Ligament
           band={band}
