@@ -5,17 +5,22 @@ import ./commands
 import ./exhibit
 import ./motion { Pace }
 
+fn choose_pace(pace: Pace) {
+  bench.forget_rescue()
+  exhibit.set_pace(pace)
+}
+
 pub view Controls(edit skin_percent: Int) {
   <div class="controls">
     <button class="primary" on.click={commands.run(:snap)}><Icon name={icons.zap}/>"Snap"</button>
     <div class="segmented" role="group" aria-label="Speed">
       for pace in Pace.all {
-        <button aria-pressed={exhibit.pace == pace} on.click={exhibit.set_pace(pace)}>
+        <button aria-pressed={exhibit.pace == pace} on.click={choose_pace(pace)}>
           {pace.label}
         </button>
       }
     </div>
-    <label>"Skin" <input type="range" min="0" max="100" value={edit @skin_percent}/></label>
+    <label>"Skin" <input type="range" min="0" max="100" value={edit @skin_percent} on.input={bench.forget_rescue()}/></label>
     <div class="row end">
       <button class="ghost" disabled={not bench.shop.can_undo()} on.click={commands.run(:undo)}>
         <Icon name={icons.undo_2}/>"Undo"

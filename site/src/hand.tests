@@ -2,6 +2,8 @@
 import test_tabs { BoundingBox, BrowserTab, css, open_tab, wait }
 import ./commands
 import ./reading { attribute_of, carry, move_to, place_of }
+import ./recipe
+import ./samples
 
 with test_tabs
 
@@ -107,4 +109,45 @@ test "whatever a pointer can drag, the Tab key reaches and an arrow key moves" {
     wait(2s)
     expect picture(tab) != before
   }
+}
+
+fn rescue_a_long_sling(tab: BrowserTab) {
+  tab.visit("/?jaws={recipe.write(samples.with_bands(380, 2300, 200, 80))}")
+  tab.set_frame_rate(4)
+  tab.press_in("Make it shut", "enter")
+}
+
+fn shows_cure(tab: BrowserTab) -> Bool {
+  reading.lit(tab).has("sling") and reading.caption(tab).ends_with("Now it shuts.")
+}
+
+test "a cure stays lit through waiting, pointing and the Tab key" {
+  tab = open_tab("/")
+  rescue_a_long_sling(tab)
+  wait(10s)
+  tab.hover("Snap")
+  for _ in 0..12 { tab.press("tab") }
+  expect shows_cure(tab)
+}
+
+test "every kind of action puts a cure's light out" {
+  (target, key) = each(
+    ("Snap", "enter"),
+    ("Real time", "enter"),
+    ("Skin", "right"),
+    ("Undo", "enter"),
+    ("Copy link", "enter"),
+    ("Dares", "right"),
+    ("Sponge", "left"),
+    ("Ring", "left"),
+    ("Ear pivot", "down"),
+    ("Return length", "right"),
+    (css("li:last-child button"), "enter"),
+  )
+
+  tab = open_tab("/")
+  rescue_a_long_sling(tab)
+  expect shows_cure(tab)
+  tab.press_in(target, key)
+  expect not reading.lit(tab).has("sling") and not reading.caption(tab).ends_with("Now it shuts.")
 }

@@ -1,6 +1,7 @@
 // The tabs beside the tank.
 import widgets/tabs
 import ./about { About }
+import ./bench
 import ./dare_list { DareList }
 import ./gallery { Gallery }
 
@@ -19,7 +20,10 @@ pub view Panel() {
       aria-label="More to do"
       items={Topic.all}
       selected={@topic}
-      on.select={@topic = value}
+      on.select={
+        bench.forget_rescue()
+        @topic = value
+      }
     >
       view label(item) { {item.label} }
     </tabs.Tabs>

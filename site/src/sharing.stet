@@ -49,6 +49,7 @@ fn write_address() {
 action copy_link() {
   skip if running
 
+  bench.forget_rescue()
   page_address = window.location.origin + window.location.pathname
   link = "{page_address}?jaws={recipe.write(bench.jaws.design)}"
   if await Clipboard.write(link) {

@@ -1,4 +1,5 @@
 // The picture of the sponge.
+import ./bench
 import ./bite { sponge_radius }
 import ./exhibit
 import ./geometry { Point }
@@ -31,6 +32,11 @@ fn carried(seat: bite.Seat) -> Look {
   }
 }
 
+fn nudge(shift: Point) {
+  bench.forget_rescue()
+  prey.move_to(prey.home + shift)
+}
+
 pub view Sponge() {
   <g
     class="sponge"
@@ -44,7 +50,7 @@ pub view Sponge() {
     aria-description="Move it with the arrow keys."
     on.pointerdown={hand.touch(:sponge(prey.home))}
     on.pointermove={}
-    on.keydown={if pins.arrow(event) is some(shift) { prey.move_to(prey.home + shift) }}
+    on.keydown={if pins.arrow(event) is some(shift) { nudge(shift) }}
   >
     <circle class="target" r="44"/>
     <g class="body">
