@@ -1,3 +1,4 @@
+import site
 import widgets/shortcuts
 import widgets/toasts
 import ./caption { Caption }
@@ -8,6 +9,9 @@ import ./lengths { Lengths }
 import ./panel { Panel }
 import ./sharing { ShareButton }
 import ./tank { Tank }
+
+// The search for a cure may swing 3,500 designs through their strokes, and has a second to do it.
+const config = site.Config { wasm: ["site/src/rescue"] }
 
 view Page() {
   var skin_percent = 45

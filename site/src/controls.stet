@@ -20,7 +20,16 @@ pub view Controls(edit skin_percent: Int) {
         </button>
       }
     </div>
-    <label>"Skin" <input type="range" min="0" max="100" value={edit @skin_percent} on.input={bench.forget_rescue()}/></label>
+    <label>
+      "Skin"
+      <input
+        type="range"
+        min="0"
+        max="100"
+        value={edit @skin_percent}
+        on.input={bench.forget_rescue()}
+      />
+    </label>
     <div class="row end">
       <button class="ghost" disabled={not bench.shop.can_undo()} on.click={commands.run(:undo)}>
         <Icon name={icons.undo_2}/>"Undo"

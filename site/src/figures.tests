@@ -160,3 +160,21 @@ test "the reason and its button fit the page, and their coming moves no slider" 
   expect not tab.overflows_horizontally(css("html"))
     and not tab.overflows_horizontally(css(".shutting"))
 }
+
+// These came from a hunt for the designs that keep the search busy for longest.
+test "the longest searches give their answers" {
+  (link, words) = each(
+    (
+      "532-120-831-125-325-258-595-560-364-560-93-249-184-51-240-160-288-5-28-404-5400-268-320",
+      "Hanger: 249 → 394 mm. Now it shuts.",
+    ),
+    (
+      "643-120-908-173-358-477-890-323-399-316-190-291-252-40-330-313-120-25-70-371-4400-227-380",
+      "No one length makes these jaws shut. Try Undo.",
+    ),
+  )
+
+  tab = open_tab("/?jaws={link}")
+  tab.click("Make it shut")
+  expect caption(tab) == words
+}

@@ -36,7 +36,7 @@ const farthest_mm = 400
 pub data Cure { slider: Slider, from: Int, to: Int, design: Design }
 
 // Lengths that don't fit may lie between those that do, so each is tried, from the nearest outward.
-pub fn find_cure(plan: Design) -> Cure? {
+export fn find_cure(plan: Design) -> Cure? {
   for millimeters in 1..=farthest_mm {
     for slider in lengths {
       from = plan.setting(slider)
