@@ -38,6 +38,10 @@ pub fn apply(before: Linkage, change: Edit) -> Linkage fails Refusal {
   }
 
   plan = redraw(before, change)
+  if change is :tune(_) {
+    proof linkage.bands_leave_the_stroke(before, plan)
+  }
+
   assemble(plan) catch refusal { fail blame(refusal, before.design, plan) }
 }
 

@@ -124,6 +124,10 @@ pub fn solve(plan: Design, notch: Notch) -> Fit {
   :fits(Pose { pivots: places(plan), joints: [hinge, knuckle, upper_tip, heel, lower_tip] })
 }
 
+pub proof fn bands_leave_the_pose(plan: Design, bands: design.Tuning, notch: Notch) {
+  claim identical(solve(Design { ..plan, bands }, notch), solve(plan, notch))
+}
+
 fn hinge_at(plan: Design, notch: Notch) -> Point {
   extend(plan.place(:ear), back_stop_heading - F64(notch) / 4.0, plan.length(:swing_arm))
 }

@@ -68,8 +68,8 @@ pub fn Workshop.redo(edit self) {
   @shown = @kept
 }
 
-// Whatever went before, Undo brings back exactly the bars and pivots from before the last gesture,
-// and Redo those from after it.
+// Whatever went before, Undo brings back exactly the bars, pivots and bands from before the last
+// gesture, and Redo those from after it.
 pub proof fn undo_is_exact(before: Workshop) {
   spec restored = undone(finished(before))
 
