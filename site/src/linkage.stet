@@ -87,23 +87,7 @@ pub proof fn bands_leave_the_stroke(jaws: Linkage, tuned: Design) {
   claim assemble(tuned) never fails
   claim if assemble(tuned) returns found { found.back == jaws.back and found.front == jaws.front }
 
-  prove every notch: Notch {
-    opens(tuned, notch) == opens(jaws.design, notch)
-      and teeth_cross(tuned, notch) == teeth_cross(jaws.design, notch)
-  } by {
-    bands_leave_a_notch(jaws.design, tuned.bands, notch)
-  }
-
   whatever_fits_is_accepted(Linkage { design: tuned, back: jaws.back, front: jaws.front })
-}
-
-proof fn bands_leave_a_notch(plan: Design, bands: design.Tuning, notch: Notch) {
-  spec tuned = Design { ..plan, bands }
-
-  claim opens(tuned, notch) == opens(plan, notch)
-  claim teeth_cross(tuned, notch) == teeth_cross(plan, notch)
-
-  pose.bands_leave_the_pose(plan, bands, notch)
 }
 
 fn is_open(plan: Design, notch: Notch) -> Bool fails Refusal {

@@ -124,6 +124,7 @@ pub fn solve(plan: Design, notch: Notch) -> Fit {
   :fits(Pose { pivots: places(plan), joints: [hinge, knuckle, upper_tip, heel, lower_tip] })
 }
 
+// The bands decide only when the jaws get to a notch, and not where any pin is then.
 pub proof fn bands_leave_the_pose(plan: Design, bands: design.Tuning, notch: Notch) {
   claim identical(solve(Design { ..plan, bands }, notch), solve(plan, notch))
 }
