@@ -11,7 +11,7 @@ A museum exhibit in a web page: a see-through goblin shark whose jaws are a slin
 - **Bite.** Pull the green ring back and let go, or press Snap. The sponge can be dragged anywhere.
 - **Rebuild.** Drag a pivot, a peg or a joint, or move a bar’s slider. The hinge only slides along the swing arm, and a jaw bends from 0° to 70°, so the hinge and the teeth get as near to the pointer as they can. The blue ghost trail shows the path of the teeth, and the figures compare a full pull with the goblin shark’s.
 - **Tune.** Each band has a slider for its length when slack, and one for its strength. A stronger band is drawn thicker. Every species has the usual bands, and “vs. goblin” means the untuned goblin shark.
-- **Rescue.** Under “Shuts never” is the reason, and a button, Make it shut. The slider that it changes lights up, with its bar or band, until you next use a control, a shortcut or anything in the tank. Pointing, scrolling and the Tab key don’t count. When the button goes, the focus stays on its figure.
+- **Rescue.** Under “Shuts never” is the reason, and a button, Make it shut. The slider that it changes lights up, with its bar or band, until your next action. Pointing, scrolling and the Tab key don’t count. When the button goes, the focus stays on its figure.
 - **Go further.** There are six dares, and three invented species to start from. The address holds your design, so a reload keeps it and Copy link shares it. After twenty or so rapid edits, as under a held key, the address can be up to 0.4 s behind. A reload clears the dares and the history.
 - **Links.** A link has 23 numbers, with the bands’ four last, and one of 19 opens with the usual bands. A value that its slider can’t give makes a link damaged. A damaged or refused link is replaced by the goblin shark’s.
 - **Keys.** S snaps. Ctrl+Z undoes and Ctrl+Shift+Z redoes (⌘ on a Mac). Escape cancels a drag in the tank, and so does leaving the window or an interrupted touch. Tab to a pivot, a joint or the sponge, and the arrow keys move it. They pull the ring too, and Enter or Space lets it go.
@@ -38,33 +38,42 @@ The swing arm turns in quarter degrees, called notches, and the jaws are only ev
 - Only tested: the words of a refusal, including whether it says “couldn’t reach” or “would jam”, and which bar is marked for a drag to a mirror position.
 
 **An edit changes only what it names.**
-- Proved: a slider sets its own bar’s length, and moving a pivot changes only that pivot. Dragging a joint changes only the bars that end there, and for the teeth, their own jaw’s bend. An accepted edit becomes the design on show.
+- Proved: a slider sets its own bar’s length, and moving a pivot changes only that pivot. Dragging a joint changes only the bars that end there, and for the teeth, their own jaw’s bend. None of those changes a band. An accepted edit becomes the design on show.
 - Only tested: that a dragged pivot or joint follows the pointer, and that the hinge and the teeth never move away from it.
 
 **Tuning a band is never refused, and never changes a bar, a pivot or the stroke.**
+- Proved: all of that, and that no pin is anywhere else at any notch. Setting a band’s length or strength takes just the values in its slider’s range and step, and leaves the other three.
+- Only tested: that those ranges are the right ones, and that the resting pose, the snap, the trail’s dots, the figures and the dares follow the bands.
 
-**A feeble snap is cut short.** It ends at the last notch that it reaches within 2,000 ms of the shark’s time, whatever the playback speed. If that’s short of the front, it hasn’t shut. The figures and the sponge go by the shortened snap.
+**A feeble snap is cut short.** It ends at the last notch that it reaches within 2,000 ms of the shark’s time, whatever the playback speed. If that’s short of the front, it hasn’t shut. The figures and the sponge go by the shortened snap. The jaws then ease to rest, which may be farther forward.
+- Proved: no snap lasts longer than 2,000 ms.
+- Only tested: that none is cut short sooner.
 
 **Jaws that never shut are given the first reason that applies.** “The teeth can't meet” if the stroke ends at the front stop, “The sling doesn't pull” if the jaws don’t move after a full pull, and otherwise “The sling runs out”.
+- Proved: there’s a reason just when the snap doesn’t shut, and it’s the first that applies.
+- Only tested: its words, and that it’s given the snap from a full pull.
 
 **Make it shut changes exactly one length, and a full pull then shuts.** Of the seven bars and two bands, it takes the one that needs the fewest millimeters. In a tie that’s the first slider, and then the shorter length. It’s one step to undo. If no one length will do, nothing changes, no bar is marked, and Redo is kept.
+- Proved of the search: what it finds differs in exactly one length, is accepted, and shuts on a full pull. No other such design is nearer or wins the tie, and it finds nothing only when there’s none.
+- Only tested: what the button does with the answer, including the caption, the light, the focus, Undo and Redo.
+- Only measured: that it answers within a second. The slowest design that a hunt found took 0.3 s. The search runs as WebAssembly for that, since it took 0.95 s as JavaScript. To time it, run `stet profile site/src/figures.tests --only longest`.
 
 **Undo restores exactly the previous bars, pivots and bands.** A whole drag is one step, and the last 1,000 steps are kept. Another edit, a snap, a dare, Undo or Redo ends a drag where it is, as a step of its own. So if two fingers are on two sliders, a step ends each time that the other one moves.
 - Proved, whatever came before: Undo after a change gives back the design from before it, and Redo the one from after it. A second Undo gives what the first would have without that change. After a run of Undos of any length, as many Redos bring back the design and its whole history.
 - Only tested: the designs that the third and later Undos show, and that the 1,000th is the last. extra/undo keeps its list private, so a claim here can’t name it. The tests compare it with a plain list, and walk through histories of 999 to 1,002 steps.
 
 **The skin covers the bars and the bands.** Each has a sleeve of skin, wherever it goes.
-- Proved: a sleeve is wider than a bar, and than a band with its waves, however slack it is.
-- Only tested: that each is drawn inside a sleeve. That’s read back from the drawing during a snap, for each species, for pegs in odd places and for generated designs.
+- Proved: a sleeve is wider than a bar, and than a band with its waves, however strong or slack it is.
+- Only tested: that each is drawn inside a sleeve. That’s read back from the drawing during a snap, for each species, for pegs in odd places, for the strongest bands and for generated designs. So is a stronger band’s being thicker.
 - Only looked at: the shape of the head and the pouches, and the styles.
 
 The proofs are about the model, and about calls that return. That the model never panics is only tested, and so are the bands’ pull, the speeds, the trail, the sponge, the links and that every dare can be won.
 
-That the page draws the model and sends it the right edits is only tested too. Three random visits compare it with a plain list of designs. After each step they read back the pivots, the lengths, the bends, the side that each joint is on, the marked bar, and whether Undo and Redo are offered. Other tests use every shortcut and every control in the middle of a drag.
+That the page draws the model and sends it the right edits is only tested too. Three random visits compare it with a plain list of designs. After each step they read back the pivots, the lengths, the bends, the bands’ sliders, the side that each joint is on, the marked bar, and whether Undo, Redo and Make it shut are offered. Other tests use every shortcut and every control in the middle of a drag.
 
 ## What the model leaves out
 
-It’s a flat toy, and not anatomy. The masses and bands were chosen to give the 3.1 m/s that Nakaya and others reported from film in 2016. Bars pass over each other and the head as if on separate layers. The sponge feels the jaws only during a snap, and doesn’t slow them. One that the drawn-back jaws already overlap is touched as soon as they’re let go.
+It’s a flat toy, and not anatomy. The masses and the usual bands were chosen to give the 3.1 m/s that Nakaya and others reported from film in 2016. Bars pass over each other and the head as if on separate layers. The sponge feels the jaws only during a snap, and doesn’t slow them. One that the drawn-back jaws already overlap is touched as soon as they’re let go.
 
 The facts under “The real shark” are unchecked.
 
@@ -72,7 +81,7 @@ The facts under “The real shark” are unchecked.
 
 | Part | Files |
 |-|-|
-| The rules | geometry, design, pose, linkage, edits, workshop, flesh |
+| The rules | geometry, design, pose, linkage, edits, workshop, flesh, rescue |
 | The rest of the model | bands, snap, motion, bite, dares, species, recipe |
 | State and input | bench (the design), exhibit (the moving jaws), prey, hand, commands, sharing |
 | The picture | tank, water, skin, skeleton, pins, ring, trail, sponge, svg |
