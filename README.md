@@ -13,6 +13,7 @@ A museum exhibit in a web page: a see-through goblin shark whose jaws are a slin
 - **Tune.** Each band has a slider for its length when slack, and one for its strength. A stronger band is drawn thicker. Every species has the usual bands, and “vs. goblin” means the untuned goblin shark.
 - **Rescue.** Under “Shuts never” is the reason, and a button, Make it shut. The slider that it changes lights up, with its bar or band, until your next action. Pointing, scrolling and the Tab key don’t count. When the button goes, the focus stays on its figure.
 - **Go further.** There are six dares, and three invented species to start from. The address holds your design, so a reload keeps it and Copy link shares it. After twenty or so rapid edits, as under a held key, the address can be up to 0.4 s behind. A reload clears the dares and the history.
+- **Glide.** The jaws glide into a species that you choose, in half a second at any playback speed, with their skin, their trail and the sliders. The figures, the address and Copy link give the species from the first moment. An edit, a grab in the tank, Snap, a dare, Undo, Redo or another species ends the glide, and then acts as if it had finished. The ring’s arrow keys count as a grab, and the sponge’s don’t. Choosing the same species again leaves its glide running. There’s no glide if your device asks for reduced motion, and nothing else glides.
 - **Links.** A link has 23 numbers, with the bands’ four last, and one of 19 opens with the usual bands. A value that its slider can’t give makes a link damaged. A damaged or refused link is replaced by the goblin shark’s.
 - **Keys.** S snaps. Ctrl+Z undoes and Ctrl+Shift+Z redoes (⌘ on a Mac). Escape cancels a drag in the tank, and so does leaving the window or an interrupted touch. Tab to a pivot, a joint or the sponge, and the arrow keys move it. They pull the ring too, and Enter or Space lets it go.
 
@@ -61,6 +62,10 @@ The swing arm turns in quarter degrees, called notches, and the jaws are only ev
 **Undo restores exactly the previous bars, pivots and bands.** A whole drag is one step, and the last 1,000 steps are kept. Another edit, a snap, a dare, Undo or Redo ends a drag where it is, as a step of its own. So if two fingers are on two sliders, a step ends each time that the other one moves.
 - Proved, whatever came before: Undo after a change gives back the design from before it, and Redo the one from after it. A second Undo gives what the first would have without that change. After a run of Undos of any length, as many Redos bring back the design and its whole history.
 - Only tested: the designs that the third and later Undos show, and that the 1,000th is the last. extra/undo keeps its list private, so a claim here can’t name it. The tests compare it with a plain list, and walk through histories of 999 to 1,002 steps.
+
+**Choosing a species always works, ends on exactly that species, and is one step to undo,** whether or not its glide finished. Choosing the one that’s on show is no step.
+
+**In a glide, each number moves only toward its new value.** The numbers move together at a steady pace, and the jaws turn from wherever they are to the species’ resting pose. A design on the way from an invention may be one that can’t be assembled, and that’s never drawn. The pivots, bars and bends that wouldn’t fit then wait while the rest go on, and jump to catch up once they can.
 
 **The skin covers the bars and the bands.** Each has a sleeve of skin, wherever it goes.
 - Proved: a sleeve is wider than a bar, and than a band with its waves, however strong or slack it is.
