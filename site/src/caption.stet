@@ -16,7 +16,7 @@ pub view Caption() {
     } else if bench.last_rescue is :incurable {
       "No one length makes these jaws shut. Try Undo."
     } else if exhibit.rest == bench.jaws.back {
-      "The sling isn’t pulling the jaws forward. Drag its green peg toward the snout."
+      "The sling isn’t pulling the jaws forward. Shorten it, or drag its green peg toward the snout."
     } else if exhibit.doing is :flying(_, _) {
       "Snap!"
     } else if prey.outcome is some(outcome) {

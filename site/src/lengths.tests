@@ -161,3 +161,10 @@ test "at 1440×900 all eleven sliders show without scrolling" {
   expect tab.bounding_boxes(css("aside input")).count(box => box.y + box.height <= 900.0) == 11
   expect tab.bounding_box(css("html")).height <= 900.0
 }
+
+test "the caption about a sling that isn't pulling gives both ways to mend it" {
+  tab = open_tab("/")
+  tab.type(role(:field, "Sling length"), "450")
+  expect reading.caption(tab)
+    == "The sling isn’t pulling the jaws forward. Shorten it, or drag its green peg toward the snout."
+}
