@@ -1,7 +1,9 @@
-import test_tabs { css, open_tab, role, wait }
+import test_tabs { becomes_true, css, open_tab, role, wait }
 import ./design
 import ./geometry { Point }
 import ./reading { drawn_design, drawn_lengths, ends_of, flaws, goblin_lengths }
+import ./recipe
+import ./samples { with_bands, with_pivot }
 
 with test_tabs
 
@@ -62,4 +64,19 @@ test "after any fiddling, the drawing has no flaw, and Redo takes back an Undo" 
     tab.click("Redo")
     expect drawn_design(tab) == latest
   }
+}
+
+test "after a snap that's cut short, the jaws ease to rest, whether that's back or forward" {
+  creeper = with_bands(500, 500, 100, 20, of: with_pivot(:return_peg, 580, 190))
+  (plan, rests_forward) = each((with_bands(410, 500, 200, 0), false), (creeper, true))
+  tab = open_tab("/?jaws={recipe.write(plan)}")
+  tab.set_frame_rate(10)
+  at_rest = reading.hinge_of(tab)
+  tab.click("Real time")
+  tab.click("Snap")
+  expect becomes_true(5s, () => reading.caption(tab).starts_with("Missed"))
+  expect reading.hinge_of(tab) != at_rest
+  expect (reading.hinge_of(tab).x < at_rest.x) == rests_forward
+  wait(2s)
+  expect reading.hinge_of(tab) == at_rest
 }
