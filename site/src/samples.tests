@@ -45,3 +45,7 @@ pub fn with_bands(
     bands: design.Tuning { sling_length, sling_strength, return_length, return_strength },
   }
 }
+
+// The goblin shark with its ear pivot raised and drawn back. Of the designs that lie straight
+// between it and the Harpoon or the Dredger, over a third can't be assembled.
+pub const high_ear = with_pivot(:ear, 487, 120)
