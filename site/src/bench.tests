@@ -88,6 +88,11 @@ fn take_step(tab: BrowserTab, edit model: Model, step: Step) {
     :drag(pivot, shifts, ending) => drag(tab, edit model, pivot, shifts, ending)
     :choose(kind) => {
       tab.click(kind.label)
+      for _ in 0..3 {
+        expect flaws(tab) == []
+        wait(300ms)
+      }
+
       model.make(:load(species.design_of(kind)))
     }
     :undo => {

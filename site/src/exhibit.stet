@@ -1,6 +1,8 @@
 // The state of the moving jaws.
 import ./bands
 import ./bench
+import ./glide { Glide }
+import ./linkage { Linkage }
 import ./motion { Motion, Pace }
 import ./pose
 import ./prey
@@ -9,9 +11,18 @@ import ./snap
 pub var doing = Motion.resting
 pub var pace = Pace.slow
 
+// A chosen species is on the bench at once. Only the picture and the sliders take time to follow.
+var gliding: Glide? = none
+pub live is_gliding = @gliding is not none
+
+// The jaws that are drawn, and what a full pull would do with them.
+pub live jaws: Linkage = if @gliding is some(way) { way.jaws } else { bench.jaws }
+pub live full_snap = if @is_gliding { snap.release(@jaws, @jaws.back) } else { bench.full_snap }
+
 pub live rest = bands.resting_notch(bench.jaws)
-pub live notch: pose.Notch = @doing.notch(@rest).clamp(bench.jaws.back, bench.jaws.front)
-pub live now = bench.jaws.pose(@notch)
+live wanted_notch = @gliding?.notch() else @doing.notch(@rest)
+pub live notch: pose.Notch = @wanted_notch.clamp(@jaws.back, @jaws.front)
+pub live now = @jaws.pose(@notch)
 
 task animate {
   run while @doing.is_animated()
@@ -26,6 +37,28 @@ task animate {
     @doing = next
     last_frame = frame
   }
+}
+
+// Glides to the bench's jaws, from these at this notch. It goes by the clock and not by the frames,
+// so it's over in time however few there are.
+pub action glide_from(before: Linkage, first_notch: pose.Notch) {
+  restart if running
+
+  started = Clock.monotonic()
+  @doing = :resting
+  @gliding = Glide(before, first_notch, bench.jaws)
+  loop {
+    _ = await Window.next_frame()
+    ms = glide.Elapsed.of((Clock.monotonic() - started).ms()) else break
+    if edit @gliding is some(way) { way.advance_to(ms) }
+  }
+
+  @gliding = none
+}
+
+pub fn end_glide() {
+  glide_from.stop()
+  @gliding = none
 }
 
 pub fn set_pace(chosen: Pace) { @pace = chosen }

@@ -14,7 +14,7 @@ pub view Gallery() {
         class="plain"
         aria-label={kind.label}
         aria-pressed={bench.jaws.design == species.design_of(kind)}
-        on.click={hand.make(:load(species.design_of(kind)))}
+        on.click={hand.choose_species(species.design_of(kind))}
       >
         <Thumbnail kind={kind}/>
         <strong>{kind.label}</strong>

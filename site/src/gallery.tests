@@ -1,4 +1,4 @@
-import test_tabs { css, open_tab, role }
+import test_tabs { css, open_tab, role, wait }
 import ./reading { drawn_lengths, figures, goblin_lengths, place_of }
 import ./snap
 
@@ -15,6 +15,7 @@ test "choosing a species, even twice, is one step, and Undo brings back one's ow
   expect tab.count(css(".gallery [aria-pressed=true]")) == 0
   tab.click("Harpoon")
   tab.click("Harpoon")
+  wait(600ms)
   expect drawn_lengths(tab) == [269.0, 261.0, 137.0, 129.0, 286.0, 233.0, 255.0]
   expect tab.texts(css(".gallery [aria-pressed=true] strong")) == ["Harpoon"]
 
@@ -32,6 +33,7 @@ test "a tuned shark is no species, and choosing one sets the usual bands" with t
   expect tab.count(css(".gallery [aria-pressed=true]")) == 0
 
   tab.click(kind.label)
+  wait(600ms)
   expect tab.texts(css(".tuning")) == ["313 mm", "2300 N/m", "200 mm", "80 N/m"]
   tab.click("Undo")
   expect tab.value(role(:field, "Return strength")) == "1000"

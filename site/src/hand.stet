@@ -1,6 +1,6 @@
 // Turns gestures into changes to the exhibit. There's one at a time, in the tank or on a slider.
 import ./bench
-import ./design { Bar, Pin, Slider }
+import ./design { Bar, Design, Pin, Slider }
 import ./edits { Edit }
 import ./exhibit
 import ./geometry { Point }
@@ -31,6 +31,7 @@ pub fn touch(thing: Thing) { @touched = thing }
 pub fn press(event: PointerEvent) {
   thing = @touched.take() else return
   if @grip is not none or event.button != 0 { return }
+  exhibit.end_glide()
   take_hold(:gripping(Grip { thing, pointer: event.id, from: locate(event), notch: exhibit.notch }))
 }
 
@@ -66,8 +67,10 @@ pub fn lose(event: PointerEvent) {
   if gripped_by(event) is not none { cancel() }
 }
 
-// Ends a gesture where it has got to, so that something else can begin.
+// Ends a gesture where it has got to, or a glide where it was going, so that something else can
+// begin.
 pub fn finish() {
+  exhibit.end_glide()
   if @gesture is (:gripping(_) | :tugging) { exhibit.relax() }
   (@gesture, @reaching) = (:idle, none)
   bench.keep()
@@ -113,11 +116,23 @@ pub fn leave_ring() {
 }
 
 // Makes an edit that isn't a drag, as one step to undo.
-pub fn make(change: Edit) {
+fn make(change: Edit) {
   finish()
   exhibit.relax()
   bench.attempt(change)
   bench.keep()
+}
+
+pub fn choose_species(plan: Design) {
+  // The second tap of a double tap leaves the glide running.
+  if exhibit.is_gliding and plan == bench.jaws.design { return }
+
+  finish()
+  (before, notch) = (copy bench.jaws, exhibit.notch)
+  make(:load(plan))
+  if plan != before.design and not Window.matches_media("(prefers-reduced-motion: reduce)") {
+    exhibit.glide_from(before, notch)
+  }
 }
 
 pub fn make_it_shut() {
@@ -127,7 +142,9 @@ pub fn make_it_shut() {
 }
 
 pub fn nudge(pin: Pin, shift: Point) {
-  if @grip is none { make(:move(pin, exhibit.now.at(pin) + shift, exhibit.notch)) }
+  if @grip is not none { return }
+  exhibit.end_glide()
+  make(:move(pin, exhibit.now.at(pin) + shift, exhibit.notch))
 }
 
 // A button that's let go in another window is never reported.

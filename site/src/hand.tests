@@ -26,6 +26,12 @@ fn put_finger_on(tab: BrowserTab, control: BoundingBox) {
   tab.finger_down(css("html"), control.x + control.width * 0.3, control.y + control.height / 2.0)
 }
 
+// Until its glide is over, the picture doesn't show the species that the finger chose.
+fn lift_finger(tab: BrowserTab, area: Area) {
+  tab.finger_up()
+  if area == :species { wait(1s) }
+}
+
 // A peg fits anywhere, so no drag of it is refused.
 fn peg(tab: BrowserTab) -> Point { place_of(tab, "Return peg") }
 
@@ -50,11 +56,12 @@ test "no control that a finger touches loses a drag" {
   set_time_limit(240s)
   tab = open_tab("/")
   tab.set_frame_rate(4)
-  for control in controls_in(tab, each(Area.all)) {
+  area = each(Area.all)
+  for control in controls_in(tab, area) {
     wanted = peg(tab) + Point { y: 5.0 }
     carry(tab, "Return peg", 0.0, 5.0)
     put_finger_on(tab, control)
-    tab.finger_up()
+    lift_finger(tab, area)
     tab.pointer_up()
     expect can_get_back(tab, wanted)
   }
@@ -64,11 +71,12 @@ test "whichever control a finger leaves, a drag either ends or goes on as one st
   set_time_limit(240s)
   tab = open_tab("/")
   tab.set_frame_rate(4)
-  for control in controls_in(tab, each(Area.all)) {
+  area = each(Area.all)
+  for control in controls_in(tab, area) {
     put_finger_on(tab, control)
     from = peg(tab)
     carry(tab, "Return peg", 0.0, 5.0)
-    tab.finger_up()
+    lift_finger(tab, area)
     left_at = peg(tab)
     wanted = from + Point { x: 5.0, y: 5.0 }
     move_to(tab, wanted.x, wanted.y)

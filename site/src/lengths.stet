@@ -1,6 +1,7 @@
 // A slider for the length of each bar, and for the length and the strength of each band.
 import ./bench
 import ./design { Band, Bar, Knob, Slider }
+import ./exhibit
 import ./hand
 
 // The slider that's in use. It's lit up with its bar or band, as is one that has just cured the
@@ -48,7 +49,7 @@ view Row(
   is_held: Bool = false,
   is_refused: Bool = false,
 ) {
-  setting = bench.jaws.design.setting(slider)
+  setting = exhibit.jaws.design.setting(slider)
 
   <label
     class.pointed={is_lit(slider) or is_held}

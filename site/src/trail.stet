@@ -42,14 +42,14 @@ pub view Trail() {
 }
 
 view Track(tip: Joint) {
-  live path = path_of(bench.jaws, tip)
+  live path = path_of(exhibit.jaws, tip)
 
-  if bench.jaws != bench.goblin_shark {
+  if exhibit.jaws != bench.goblin_shark {
     <polyline class="natural {tip.name}" points={path_of(bench.goblin_shark, tip)}/>
   }
   <polyline class="glow" points={@path}/>
   <polyline class="path {tip.name}" points={@path}/>
-  for i, flash in strobe(bench.full_snap, ms_between_dots, F64.infinity()) key i {
+  for i, flash in strobe(exhibit.full_snap, ms_between_dots, F64.infinity()) key i {
     <circle class="flash {tip.name}" r="3.5" transform={svg.moved_to(flash.joint(tip))}/>
   }
 }
