@@ -147,6 +147,7 @@ test "choosing the species on show adds no step, and neither starts a glide nor 
 }
 
 test "from jaws whose straight way doesn't fit, every frame is sound, and the species arrives" {
+  set_time_limit(120s)
   kind = each(species.Species.harpoon, :dredger)
   tab = open_gallery(high_ear)
   tab.click(kind.label)
@@ -158,4 +159,125 @@ test "from jaws whose straight way doesn't fit, every frame is sound, and the sp
   expect drawn_design(tab) == design_of(kind)
   tab.click("Undo")
   expect drawn_design(tab) == high_ear and tab.is_disabled("Undo")
+}
+
+// Whatever is drawn from the design, apart from the ring.
+fn picture(tab: BrowserTab) -> List<Text> {
+  parts: List<(Text, Text)> = [
+    (".path.upper_tip", "points"),
+    (".path.lower_tip", "points"),
+    (".flash.upper_tip:has(+ polyline)", "transform"),
+    ("[data-flesh=sleeves]", "d"),
+    ("[data-flesh=lower_pouch]", "d"),
+    (".teeth + .teeth", "d"),
+    ("[data-band=sling]", "stroke-width"),
+  ]
+
+  parts.map(((selector, name)) => reading.attribute_of(tab, selector, name))
+}
+
+test "the skin, the trail, the teeth and the bands go along, and end as a link would show them" {
+  tab = open_gallery(with_bands(250, 6000, 200, 80))
+  first = picture(tab)
+  tab.click("Dredger")
+  expect picture(tab) == first
+  wait(250ms)
+  (midway, plan) = (picture(tab), drawn_design(tab))
+  wait(270ms)
+  last = picture(tab)
+  for i, part in midway { expect part != first[i] and part != last[i] }
+  expect midway[..3] == picture(open_gallery(plan))[..3]
+  expect last == picture(open_gallery(design_of(:dredger)))
+}
+
+test "jaws that are in mid-bite glide from where they are, and the bite doesn't count" {
+  tab = open_gallery()
+  tab.click("Snap")
+  wait(1300ms)
+  in_flight = reading.hinge_of(tab)
+  expect reading.caption(tab) == "Snap!"
+  tab.click("Harpoon")
+  expect reading.hinge_of(tab) == in_flight
+  wait(520ms)
+  expect picture(tab) == picture(open_gallery(design_of(:harpoon)))
+  expect reading.caption(tab).starts_with("Pull the green ring")
+}
+
+type Interruption = key(target: Text, keys: Text) | refused_edit | dare | drag(target: Text)
+
+fn interrupt(tab: BrowserTab, how: Interruption) {
+  match how {
+    :key(target, keys) => tab.press_in(target, keys)
+    :refused_edit => tab.type(role(:field, "Cheek bar"), "40")
+    :dare => {
+      tab.click("Dares")
+      tab.click(css("li:last-child button"))
+    }
+    :drag(target) => {
+      from = if target == "Sponge" { Point { x: 905.0, y: 430.0 } } else { place_of(tab, target) }
+      reading.grab(tab, from.x.round(), from.y.round())
+      reading.move_to(tab, from.x.round() - 10.0, from.y.round())
+    }
+  }
+}
+
+// What's on show straight after an interruption, a second later, and after an Undo.
+fn aftermath(pause: Duration, how: Interruption) -> List<(design.Design, Point, Text)> {
+  tab = open_gallery()
+  tab.click("Dredger")
+  wait(pause)
+  interrupt(tab, how)
+  at_once = (drawn_design(tab), reading.hinge_of(tab), reading.caption(tab))
+  if how is :drag(_) { tab.pointer_up() }
+  tab.set_frame_rate(4)
+  wait(4s)
+  later = (drawn_design(tab), reading.hinge_of(tab), reading.caption(tab))
+  tab.press_in("Snap", "ctrl+z")
+  wait(2s)
+  undone = (drawn_design(tab), reading.hinge_of(tab), reading.caption(tab))
+  tab.close()
+  [at_once, later, undone]
+}
+
+test "a key or a control that ends a glide acts just as it would after the glide" {
+  set_time_limit(120s)
+  how: Interruption = each(
+    :key("Snap", "enter"),
+    :key("Snap", "ctrl+z"),
+    :key("Snap", "ctrl+shift+z"),
+    :key("Ear pivot", "down"),
+    :key("Lower teeth", "up"),
+    :key("Ring", "left"),
+    :key(role(:field, "Swing arm"), "right"),
+    :key(role(:field, "Lower jaw"), "pagedown"),
+    :refused_edit,
+    :dare,
+  )
+
+  expect aftermath(250ms, how) == aftermath(1s, how)
+}
+
+test "a grab in the tank ends a glide, and acts just as it would after the glide" {
+  set_time_limit(120s)
+  how = Interruption.drag(each("Ear pivot", "Knuckle", "Ring", "Sponge"))
+  expect aftermath(250ms, how) == aftermath(1s, how)
+}
+
+test "nothing else ends a glide" {
+  (target, keys) = each(
+    ("Very slow", "enter"),
+    ("Skin", "right"),
+    ("Strange jaws", "right"),
+    ("Sponge", "left"),
+    ("Snap", "escape"),
+    (role(:field, "Swing arm"), "tab"),
+  )
+
+  tab = open_gallery()
+  tab.click("Harpoon")
+  wait(200ms)
+  tab.press_in(target, keys)
+  expect 175 < swing_arm(tab) < 269
+  wait(320ms)
+  expect drawn_design(tab) == design_of(:harpoon)
 }

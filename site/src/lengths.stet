@@ -15,6 +15,9 @@ fn is_lit(slider: Slider) -> Bool {
 pub live lit_bars = Bar.all.filter(bar => is_lit(:bar(bar)))
 pub live lit_bands: List<Band> = Knob.all.filter(knob => is_lit(:knob(knob))).map(knob => knob.band)
 
+// The browser steps from the value that a slider shows, so a glide has to end before it does.
+fn moves_a_slider(key: Str) -> Bool { key.starts_with("Arrow") or key.starts_with("Page") }
+
 pub view Lengths() {
   <section>
     <h2>"Lengthen a bar " <small>"Bars are cartilage"</small></h2>
@@ -66,6 +69,7 @@ view Row(
       max={most}
       step={step}
       value={setting}
+      on.keydown={if moves_a_slider(event.key) { exhibit.end_glide() }}
       on.input={hand.slide(slider, value)}
       on.change={hand.leave_slider(slider)}
       on.pointerup={hand.leave_slider(slider)}
