@@ -16,8 +16,38 @@ pub type Glide {
   pub readonly jaws: Linkage,
   pub readonly ms: Elapsed,
 }
+  // A number may be behind its time, but it's never ahead.
+  claim is_on_the_way(@from, @jaws.design, blend(@from, @to.design, @ms))
+
+// Each number is somewhere from its value in `from` to its value in `to`.
+spec fn is_on_the_way(from: Design, plan: Design, to: Design) -> Bool {
+  every i in 0..23 { is_between(number(from, i), number(plan, i), number(to, i)) }
+}
+
+// A design's 23 numbers, with each strength counted in its slider's steps.
+spec fn number(plan: Design, i: Int) -> Int {
+  require 0 <= i < 23
+
+  match i {
+    0..=4 => plan.pivots[i].x
+    5..=9 => plan.pivots[i - 5].y
+    10..=16 => plan.bars[i - 10]
+    17 => plan.upper_bend
+    18 => plan.lower_bend
+    19 => plan.bands.sling_length
+    20 => plan.bands.sling_strength / 100
+    21 => plan.bands.return_length
+    else => plan.bands.return_strength / 20
+  }
+}
+
+spec fn is_between(from: Int, value: Int, to: Int) -> Bool {
+  from <= value <= to or to <= value <= from
+}
 
 pub fn Glide.new(from: Linkage, notch: Notch, to: Linkage) -> Glide {
+  claim identical(result.jaws, from) and identical(result.to, to)
+
   last_notch = bands.resting_notch(to)
   Glide { from: from.design, to, first_notch: notch, last_notch, jaws: from, ms: 0 }
 }
@@ -29,6 +59,14 @@ pub fn Glide.notch(self) -> Int { partway(@first_notch, @last_notch, @ms) }
 pub fn Glide.advance_to(edit self, ms: Elapsed) {
   require ms >= @ms
 
+  claim is_on_the_way(old @jaws.design, @jaws.design, @to.design) and identical(@to, old @to)
+  claim if ms == 500 { identical(@jaws, @to) }
+
+  // Nothing waits unless it has to.
+  claim if assemble(blend(@from, @to.design, ms)) returns on_time { identical(@jaws, on_time) }
+
+  proof blends_come_in_order(@from, @to.design, @ms, ms)
+  proof linkage.whatever_fits_is_accepted(@to)
   @ms = ms
   due = blend(@from, @to.design, ms)
   @jaws = assemble(due) catch _ { move_what_fits(@jaws, due) }
@@ -41,6 +79,8 @@ const parts: List<Part> = Pivot.all.map(pivot => Part.pivot(pivot))
   + [Part.upper_bend, Part.lower_bend, Part.bands]
 
 fn move_what_fits(start: Linkage, due: Design) -> Linkage {
+  claim is_on_the_way(start.design, result.design, due)
+
   var jaws = start
   for part in parts {
     jaws = assemble(with_part(jaws.design, part, due)) catch _ { continue }
@@ -64,6 +104,12 @@ fn with_part(plan: Design, part: Part, donor: Design) -> Design {
 
 // The design whose numbers have all come the same share of the way.
 fn blend(from: Design, to: Design, ms: Elapsed) -> Design {
+  claim every i in 0..23 {
+    number(result, i) == partway(number(from, i), number(to, i), ms)
+  }
+
+  claim if ms == 500 { identical(result, to) }
+
   var plan = from
   for i in 0..5 {
     (start, end) = (from.pivots[i], to.pivots[i])
@@ -77,6 +123,22 @@ fn blend(from: Design, to: Design, ms: Elapsed) -> Design {
   plan
 }
 
+// Blends lie in order along the way, and none is past its end.
+proof fn blends_come_in_order(from: Design, to: Design, earlier: Elapsed, later: Elapsed) {
+  require earlier <= later
+
+  claim is_on_the_way(from, blend(from, to, earlier), blend(from, to, later))
+  claim is_on_the_way(from, blend(from, to, later), to)
+
+  (first, second) = (blend(from, to, earlier), blend(from, to, later))
+  prove every i in 0..23 {
+    is_between(number(from, i), number(first, i), number(second, i))
+      and is_between(number(from, i), number(second, i), number(to, i))
+  } by {
+    numbers_come_in_order(number(from, i), number(to, i), earlier, later)
+  }
+}
+
 // A strength moves by its slider's steps.
 fn blend_bands(from: Tuning, to: Tuning, ms: Elapsed) -> Tuning {
   Tuning {
@@ -88,3 +150,16 @@ fn blend_bands(from: Tuning, to: Tuning, ms: Elapsed) -> Tuning {
 }
 
 fn partway(from: Int, to: Int, ms: Elapsed) -> Int { from + (to - from) * ms / length_ms }
+
+proof fn numbers_come_in_order(from: Int, to: Int, earlier: Elapsed, later: Elapsed) {
+  require 0 <= from <= 2000, 0 <= to <= 2000, earlier <= later
+
+  claim is_between(from, partway(from, to, earlier), partway(from, to, later))
+  claim is_between(from, partway(from, to, later), to)
+
+  if from <= to {
+    prove 0 <= (to - from) * earlier <= (to - from) * later <= (to - from) * 500
+  } else {
+    prove 0 >= (to - from) * earlier >= (to - from) * later >= (to - from) * 500
+  }
+}

@@ -79,6 +79,23 @@ pub proof fn undo_is_exact(before: Workshop) {
   claim identical(redone(restored).shown.design, before.shown.design)
 }
 
+// Whatever is on the bench, loading jaws that fit, as a species' do, is never refused and gives
+// exactly those. It's one step to undo, or none if they were there already.
+pub proof fn loading_is_one_step(before: Workshop, chosen: Linkage) {
+  require not before.is_trying()
+
+  claim loaded(before, chosen) never fails
+  claim if loaded(before, chosen) returns after {
+    identical(after.shown, chosen)
+      and if chosen == before.shown {
+        identical(after, before)
+      } else {
+        identical(undone(after).shown, before.shown)
+          and identical(undone(undone(after)).shown, undone(before).shown)
+      }
+  }
+}
+
 // A second Undo shows what the first would have, if the last gesture had never been made.
 pub proof fn gestures_stack_up(before: Workshop) {
   require before.shown != before.kept
@@ -111,6 +128,13 @@ spec fn undone_times(before: Workshop, steps: Size) -> Workshop {
 
 spec fn redone_times(before: Workshop, steps: Size) -> Workshop {
   if steps == 0 { before } else { redone(redone_times(before, steps - 1)) }
+}
+
+spec fn loaded(before: Workshop, chosen: Linkage) -> Workshop fails Refusal {
+  var after = before
+  after.attempt(:load(chosen.design))
+  after.keep()
+  after
 }
 
 spec fn abandoned(before: Workshop) -> Workshop {
