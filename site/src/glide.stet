@@ -129,14 +129,6 @@ proof fn blends_come_in_order(from: Design, to: Design, earlier: Elapsed, later:
 
   claim is_on_the_way(from, blend(from, to, earlier), blend(from, to, later))
   claim is_on_the_way(from, blend(from, to, later), to)
-
-  (first, second) = (blend(from, to, earlier), blend(from, to, later))
-  prove every i in 0..23 {
-    is_between(number(from, i), number(first, i), number(second, i))
-      and is_between(number(from, i), number(second, i), number(to, i))
-  } by {
-    numbers_come_in_order(number(from, i), number(to, i), earlier, later)
-  }
 }
 
 // A strength moves by its slider's steps.
@@ -150,16 +142,3 @@ fn blend_bands(from: Tuning, to: Tuning, ms: Elapsed) -> Tuning {
 }
 
 fn partway(from: Int, to: Int, ms: Elapsed) -> Int { from + (to - from) * ms / length_ms }
-
-proof fn numbers_come_in_order(from: Int, to: Int, earlier: Elapsed, later: Elapsed) {
-  require 0 <= from <= 2000, 0 <= to <= 2000, earlier <= later
-
-  claim is_between(from, partway(from, to, earlier), partway(from, to, later))
-  claim is_between(from, partway(from, to, later), to)
-
-  if from <= to {
-    prove 0 <= (to - from) * earlier <= (to - from) * later <= (to - from) * 500
-  } else {
-    prove 0 >= (to - from) * earlier >= (to - from) * later >= (to - from) * 500
-  }
-}
