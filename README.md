@@ -64,8 +64,12 @@ The swing arm turns in quarter degrees, called notches, and the jaws are only ev
 - Only tested: the designs that the third and later Undos show, and that the 1,000th is the last. extra/undo keeps its list private, so a claim here can’t name it. The tests compare it with a plain list, and walk through histories of 999 to 1,002 steps.
 
 **Choosing a species always works, ends on exactly that species, and is one step to undo,** whether or not its glide finished. Choosing the one that’s on show is no step.
+- Proved, whatever is on the bench: loading jaws that fit is never refused, gives exactly those, and adds one step, or none if they were there already. A glide that has run for 500 ms shows exactly the jaws that it was going to.
+- Only tested: that each of the four species fits, that its button loads it before the glide starts, and that whatever ends a glide acts as it would have afterward.
 
 **In a glide, each number moves only toward its new value.** The numbers move together at a steady pace, and the jaws turn from wherever they are to the species’ resting pose. A design on the way from an invention may be one that can’t be assembled, and that’s never drawn. The pivots, bars and bends that wouldn’t fit then wait while the rest go on, and jump to catch up once they can.
+- Proved: from one frame to the next, none of the 23 numbers goes back or past its new value. Each frame is an accepted design, so the rules above about lengths and mirror positions hold in it. Nothing waits if the design that’s due fits.
+- Only tested: the pace, that nothing waits between two species, that the rest go on while some wait, and that the skin, the trail and the sliders follow. So is reduced motion.
 
 **The skin covers the bars and the bands.** Each has a sleeve of skin, wherever it goes.
 - Proved: a sleeve is wider than a bar, and than a band with its waves, however strong or slack it is.
@@ -86,9 +90,9 @@ The facts under “The real shark” are unchecked.
 
 | Part | Files |
 |-|-|
-| The rules | geometry, design, pose, linkage, edits, workshop, flesh, rescue |
+| The rules | geometry, design, pose, linkage, edits, workshop, flesh, rescue, glide |
 | The rest of the model | bands, snap, motion, bite, dares, species, recipe |
-| State and input | bench (the design), exhibit (the moving jaws), prey, hand, commands, sharing |
+| State and input | bench (the design), exhibit (the moving or gliding jaws), prey, hand, commands, sharing |
 | The picture | tank, water, skin, skeleton, pins, ring, trail, sponge, svg |
 | Around it | app, caption, controls, figures, lengths, panel, dare_list, gallery, about |
 
