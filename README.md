@@ -19,14 +19,16 @@ A museum exhibit in a web page: a see-through goblin shark whose jaws are a slin
 
 ## The rules
 
-The swing arm turns in quarter degrees, called notches, and the jaws are only ever drawn at a notch. Each pose is worked out afresh from the design.
+A design is the 23 numbers that give the pivots, the bars’ lengths, the jaws’ bends and the bands. It’s accepted if it can be assembled. The swing arm turns in quarter degrees, called notches, and its whole travel is the stroke. The jaws are only ever drawn at a notch, in a pose that’s worked out afresh from the design. A pin is a pivot, a peg or a joint.
+
+The proofs are about the model behind the picture. That the page draws that model, and turns each drag, slider and button into the right edit, is only tested. REVIEWS.md lists the known bugs there.
 
 **Bars keep their lengths.**
 - Proved: in every pose of every accepted design, each pivot is in its place, each bar is within a thousandth of a millimeter of its length, and each jaw keeps its bend. That includes rounding.
 - Only tested: that a notch or a bend is the number of degrees that it says, since no proof looks inside a sine or a cosine.
 
 **The linkage never jumps to its mirror position.**
-- Proved: the two joints that have one, the knuckle and the heel, are on the same side of their two bars’ ends in every pose of every accepted design. Dragging either across that line is refused. A snap is worked out for every notch on its way.
+- Proved: the two joints that could flip, the knuckle and the heel, never do. In every pose of every accepted design, each stays on its own side of the line from the hinge to its pivot. Dragging either across that line is refused. A snap skips no notch.
 - Proved of the function that joins two bars: it refuses any that would be within 4.9° of lying in line.
 
 **The stroke runs between the stops, or until the teeth meet.** They’re taken to meet when both tips are in line with the hinge, however long each jaw is.
@@ -35,12 +37,12 @@ The swing arm turns in quarter degrees, called notches, and the jaws are only ev
 
 **An edit that can’t be assembled is refused, with the offending bar marked.** Of two bars that can’t meet, that’s the one that was changed, or else the one on the pivot. A drag that goes too far stays where it last fitted.
 - Proved: a refused edit changes neither the design nor its history.
-- Proved: a design that fits through its stroke is accepted. A design is refused only at a notch that the swing arm would reach, where the bar that’s named can’t meet its partner, hits the glass, or is a lower jaw that’s crossed in mid-stroke or folds back. Two bars that reach each other always meet, if their other ends are 20 mm apart and they’re 5.1° from lying in line. The choice between the two is proved too.
+- Proved: a design that fits through its stroke is accepted. A design is refused only at a notch that the swing arm would reach, where the bar that’s named can’t meet its partner, hits the glass, or is a lower jaw that’s crossed in mid-stroke or folds back. Two bars that reach each other always meet, if their other ends are at least 20 mm apart and they’re at least 5.1° from lying in line. Which of the two is named is proved too.
 - Only tested: the words of a refusal, including whether it says “couldn’t reach” or “would jam”, and which bar is marked for a drag to a mirror position.
 
 **An edit changes only what it names.**
 - Proved: a slider sets its own bar’s length, and moving a pivot changes only that pivot. Dragging a joint changes only the bars that end there, and for the teeth, their own jaw’s bend. None of those changes a band. An accepted edit becomes the design on show.
-- Only tested: that a dragged pivot or joint follows the pointer, and that the hinge and the teeth never move away from it.
+- Only tested: that a dragged pivot or joint follows the pointer, and that the hinge and the teeth never move away from it. That last test holds the jaws in mid-stroke. When they rest farther forward, the hinge can move away, which is a bug.
 
 **Tuning a band is never refused, and never changes a bar, a pivot or the stroke.**
 - Proved: all of that, and that no pin is anywhere else at any notch. Setting a band’s length or strength takes just the values in its slider’s range and step, and leaves the other three.
@@ -60,25 +62,25 @@ The swing arm turns in quarter degrees, called notches, and the jaws are only ev
 - Only measured: that it answers within a second. The slowest design that a hunt found took 0.3 s. The search runs as WebAssembly for that, since it took 0.95 s as JavaScript. To time it, run `stet profile site/src/figures.tests --only longest`.
 
 **Undo restores exactly the previous bars, pivots and bands.** A whole drag is one step, and the last 1,000 steps are kept. Another edit, a snap, a dare, Undo or Redo ends a drag where it is, as a step of its own. So if two fingers are on two sliders, a step ends each time that the other one moves.
-- Proved, whatever came before: Undo after a change gives back the design from before it, and Redo the one from after it. A second Undo gives what the first would have without that change. After a run of Undos of any length, as many Redos bring back the design and its whole history.
-- Only tested: the designs that the third and later Undos show, and that the 1,000th is the last. extra/undo keeps its list private, so a claim here can’t name it. The tests compare it with a plain list, and walk through histories of 999 to 1,002 steps.
+- Proved, whatever came before: Undo after a change gives back the design from before it, and Redo the one from after it. A second Undo gives what the first would have without that change. After any number of steps have been undone, as many Redos bring back the design and its whole history.
+- Only tested: where a step begins and ends, the designs that the third and later Undos show, and that the 1,000th is the last. extra/undo keeps its list private, so a claim here can’t name it. The tests compare it with a plain list, and walk through histories of 999 to 1,002 steps.
 
 **Choosing a species always works, ends on exactly that species, and is one step to undo,** whether or not its glide finished. Choosing the one that’s on show is no step.
-- Proved, whatever is on the bench: loading jaws that fit is never refused, gives exactly those, and adds one step, or none if they were there already. A glide that has run for 500 ms shows exactly the jaws that it was going to.
-- Only tested: that each of the four species fits, that its button loads it before the glide starts, and that whatever ends a glide acts as it would have afterward.
+- Proved, from any design and history, once any drag has ended: loading jaws that fit is never refused, gives exactly those, and adds one step, or none if they were there already. The way that a glide follows ends on exactly those jaws.
+- Only tested: that each of the four species fits, and that its button ends any drag and loads it before the glide starts. So is that the page stops gliding after half a second and then shows the species, and that whatever ends a glide sooner acts as it would have afterward.
 
 **In a glide, each number moves only toward its new value.** The numbers move together at a steady pace, and the jaws turn from wherever they are to the species’ resting pose. A design on the way from an invention may be one that can’t be assembled, and that’s never drawn. The pivots, bars and bends that wouldn’t fit then wait while the rest go on, and jump to catch up once they can.
-- Proved: from one frame to the next, none of the 23 numbers goes back or past its new value. Each frame is an accepted design, so the rules above about lengths and mirror positions hold in it. Nothing waits if the design that’s due fits.
-- Only tested: the pace, that nothing waits between two species, that the rest go on while some wait, and that the skin, the trail and the sliders follow. So is reduced motion.
+- Proved: from one frame to the next, none of the 23 numbers goes back or past its new value. Each frame is an accepted design, so the rules above about lengths and mirror positions hold in it. Nothing waits if the design that’s due at that moment fits. No proof limits how long a part waits, or how far it then jumps.
+- Only tested: the pace, the jaws’ turning to rest, that nothing waits between two species, that the rest go on while some wait, and that the skin, the trail and the sliders follow. So is reduced motion.
 
 **The skin covers the bars and the bands.** Each has a sleeve of skin, wherever it goes.
 - Proved: a sleeve is wider than a bar, and than a band with its waves, however strong or slack it is.
 - Only tested: that each is drawn inside a sleeve. That’s read back from the drawing during a snap, for each species, for pegs in odd places, for the strongest bands and for generated designs. So is a stronger band’s being thicker.
 - Only looked at: the shape of the head and the pouches, and the styles.
 
-The proofs are about the model, and about calls that return. That the model never panics is only tested, and so are the bands’ pull, the speeds, the trail, the sponge, the links and that every dare can be won.
+No proof says that the model never crashes. That’s only tested, and so are the bands’ pull, the speeds, the trail, the sponge, the links and that every dare can be won.
 
-That the page draws the model and sends it the right edits is only tested too. Three random visits compare it with a plain list of designs. After each step they read back the pivots, the lengths, the bends, the bands’ sliders, the side that each joint is on, the marked bar, and whether Undo, Redo and Make it shut are offered. Other tests use every shortcut and every control in the middle of a drag.
+To test the page, three random visits compare it with a plain list of designs. After each step they read back the pivots, the lengths, the bends, the bands’ sliders, the side that each joint is on, the marked bar, and whether Undo, Redo and Make it shut are offered. Other tests use every shortcut and every control in the middle of a drag.
 
 ## What the model leaves out
 
