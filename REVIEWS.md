@@ -38,3 +38,36 @@ The built site was driven in Chromium, by mouse, keys and emulated touch.
 - Dragging the knuckle and the heel to their mirror positions, dragging out of the tank, Escape in a drag, and sliding into a refusal. Undo after 1,005 edits showed the right design at each of its 1,000 steps.
 - Empty, cut, overlong and unfit links, leaving in mid-glide and coming back, and a double click on "Make it shut" with the network off.
 - In the model, 8,000 inventions of 1 to 30 edits, each through its stroke, a snap and a glide. Nothing panicked, and jaws that were said to shut were never more than 3° open.
+
+## 2027-01-08, of 7cc71d4
+
+A second review of the same code, which looked where the first didn't. It found one new bug, and more cases of the first review's bug 2. Neither loses any work. The first review's bugs and questions still stand.
+
+### Bugs, worst first
+
+**4. Teeth go through the middle of the sponge, and the caption says that they missed.**
+- Input: on a fresh page, pull the ring back 65 mm, from (445, 622) to (380, 622), and let go. It's plainest at Very slow.
+- Right: a sponge that the teeth go through is caught, slips out or is knocked away. A miss is meant to say how far short the teeth fell, as sponge.tests puts it, and README.md doesn't say that the drawn teeth don't count.
+- Seen: the front upper teeth rake across the sponge, and pass within 1 mm of its middle. Its radius is 26 mm. It doesn't move, and the caption says "Missed by 13 mm." Pulls of 48 and 72 mm also go through it, and get the same words. So a visitor's first bite can do it.
+- A full pull does it too. Set Lower jaw to 200 and press S: "Missed by 13 mm." Or choose the dare "Just out of reach", set Upper jaw to 190 and press S: "Missed by 17 mm." In both, a tooth comes within 4 mm of the sponge's middle.
+
+**5. The heel and the knuckle leave the pointer too, and a long sling does it as well as a short one.** This widens bug 2. README.md owns up only to the hinge, and only when the jaws rest forward. Let the jaws settle before each drag.
+- Input: choose Uppercut and set Sling length to 200. Drag the Heel 81 mm, from (564, 279) to (524, 349).
+- Right: it stays under the pointer, or the edit is refused and it stays where it last fitted. README.md says that a dragged joint follows the pointer, and excuses only the hinge and the teeth.
+- Seen: it ends at (447, 285), which is 100 mm from the pointer, and nothing is refused. With the keys, each press of the down arrow moves that heel about 3 mm left and under 2 mm down.
+- With the goblin shark and Sling length 450, the jaws rest at the back. Drag the Knuckle from (577, 287) to (512, 367), and it ends at (551, 401), 52 mm from the pointer. Or drag the Jaw hinge 100 mm straight up from (422, 298), and it goes forward to (509, 291), 127 mm from the pointer.
+
+### For the owner to decide
+
+- **Must the page open in a browser that has WebAssembly turned off?** It stays blank, with no message, though README.md names WebAssembly only for "Make it shut". To see it, start Chromium with `--js-flags=--jitless`.
+- **May the keyboard's focus be out of sight?** In a window of 600×800, focus the last dare and press Shift+Tab. Ten of the eleven sliders take the focus while they're wholly behind the tank. And with Skin at 100, a focused pin's ring and name all but vanish, while the pins can still be dragged.
+
+### What was tried, and held
+
+The built site was driven in Chromium, by mouse, keys and emulated touch. The searches for inputs used a copy of the model in Python, and each case above was then seen in the page.
+- 450 random inventions, opened by their links. All four figures matched the copy's. Of the 239 that never shut, "Make it shut" cured 186. Each cure changed one length, shut in the page and in the copy, and was taken back by one Undo. The other 53 said that there's no cure, which I didn't check.
+- In the copy, 6,000 inventions against the dares' sponges. None slipped out of jaws that shut, and the trail was never over 5 mm from the teeth's path. No unchanged species catches the sponge of dare 2, 5 or 6, from any pull.
+- The browser's Back button after an edit, after a species and in mid-glide, with and without its page cache. The design came back exactly.
+- Links with a fragment, other parameters, encoded dashes, bad encoding, a full stop or a huge number, and Copy link with no clipboard API.
+- Shortcuts from a slider, from a button that has just been disabled, with a capital S and with a Russian layout. Key presses after a refusal, grabbing a marked bar, and a second mouse button in a drag.
+- Twelve window sizes from 320×568 to 2560×1440, none of which scrolled sideways. Memory stayed level through 100 rounds of a species, a snap and a cure.
