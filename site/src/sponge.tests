@@ -1,4 +1,4 @@
-import test_tabs { BrowserTab, css, open_tab, wait }
+import test_tabs { BrowserTab, becomes_true, css, open_tab, role, wait }
 import ./reading { caption, grab, grab_ring, move_to }
 import ./recipe
 import ./samples
@@ -79,4 +79,34 @@ test "a snap that's cut short misses the sponge by as much at any playback speed
 
   // At notch 229 the teeth are 61.2 mm from the middle of the sponge, whose radius is 26 mm.
   expect caption(tab) == "Missed by 36 mm."
+}
+
+test "a sponge that the teeth rake through after a short pull is no miss" {
+  tab = open_tab("/")
+  grab_ring(tab)
+  move_to(tab, 380.0, 622.0)
+  tab.pointer_up()
+  expect becomes_true(2s, () => not is_drawn_at(tab, "905px 430px"))
+  wait(2s)
+  expect caption(tab).starts_with("It slipped out.") or caption(tab).starts_with("Knocked away!")
+}
+
+test "the upper teeth knock away a sponge that a short lower jaw doesn't reach" {
+  tab = open_tab("/")
+  for (length, verdict) in [("200", "Knocked away!"), ("265", "Caught it!")] {
+    tab.type(role(:field, "Lower jaw"), length)
+    tab.click("Snap")
+    wait(3s)
+    expect caption(tab).starts_with(verdict)
+  }
+}
+
+test "a miss is measured from the point of a tooth, if that comes nearer than the jaw" {
+  tab = open_tab("/")
+  grab(tab, 905.0, 430.0)
+  move_to(tab, 1000.0, 470.0)
+  tab.pointer_up()
+  tab.click("Snap")
+  wait(2s)
+  expect [50, 51, 52, 53, 54, 55, 56].any(gap => caption(tab) == "Missed by {gap} mm.")
 }
