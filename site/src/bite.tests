@@ -1,5 +1,10 @@
+import random
+import test_tabs { BrowserTab, open_tab }
 import ./design { Design }
 import ./linkage { assemble }
+import ./reading { attribute_of, read_point }
+import ./recipe
+import ./samples { with_bar }
 import ./species
 
 fn try_for(x: F64, y: F64, from: Int = 0) -> Outcome {
@@ -87,4 +92,83 @@ test "a sponge stays where it is at the moment that it's picked up, even under t
   sponge = each(Point { x: 580.0, y: 340.0 }, Point { x: 800.0, y: 480.0 })
   :caught(ms, seat) = judge(flight, sponge) else panic("it should be caught")
   expect distance(seat.place(flight.at(ms).pose), sponge) < 0.01
+}
+
+// Points all round each tooth in a drawn row, where x runs along the jaw from its root. A tooth is
+// written as "M" and its start, two curves that are each "q" and two offsets, and "Z".
+fn drawn_teeth(tab: BrowserTab, row: Str) -> List<Point> {
+  var dots = List<Point>()
+  for tooth in attribute_of(tab, row, "d").replace("M", "").replace("q", "").split('Z') {
+    if tooth.is_blank() { continue }
+    [root, out_bend, out, home_bend, home] =
+      tooth.words().list().map(read_point) else panic("that isn't a tooth")
+    for (start, bend, end) in [(root, out_bend, out), (root + out, home_bend, home)] {
+      for share in [0.0, 0.2, 0.4, 0.6, 0.8, 1.0] {
+        dots.push(start + bend * (2.0 * share * (1.0 - share)) + end * (share * share))
+      }
+    }
+  }
+
+  dots
+}
+
+data Drawing { half_width: F64, upper_teeth: List<Point>, lower_teeth: List<Point> }
+
+fn read_drawing(tab: BrowserTab) -> Drawing {
+  width = attribute_of(tab, "[data-bar=upper_jaw] .edge", "stroke-width").to_float()
+  Drawing {
+    half_width: (width else panic("that isn't a number")) / 2.0,
+    upper_teeth: drawn_teeth(tab, ".teeth:has(+ .teeth)"),
+    lower_teeth: drawn_teeth(tab, ".teeth + .teeth"),
+  }
+}
+
+// From the edge of the sponge to the nearest tooth or jaw, in any frame.
+fn Drawing.least_gap(self, flight: Snap, sponge: Point) -> F64 {
+  var least = F64.infinity()
+  for frame in flight.frames {
+    for bar in [Bar.cheek, :upper_jaw, :lower_jaw] {
+      (from, to) = (frame.pose.at(bar.from), frame.pose.at(bar.to))
+      least = min(least, distance_to_segment(sponge, from, to) - @half_width)
+      if bar == :cheek { continue }
+
+      seen = polar((sponge - from).heading() - (to - from).heading(), distance(from, sponge))
+      for dot in if bar == :upper_jaw { @upper_teeth } else { @lower_teeth } {
+        least = min(least, distance(dot, seen))
+      }
+    }
+  }
+
+  least - 26.0
+}
+
+// The species, and the shortest teeth and some of the longest.
+const biters: List<Design> = species.Species.all.map(species.design_of) + [
+  with_bar(:upper_jaw, 40, of: with_bar(:lower_jaw, 40)),
+  with_bar(:upper_jaw, 280, of: with_bar(:lower_jaw, 330)),
+]
+
+test "only a sponge that no drawn tooth or jaw touches is missed, and by the gap that's drawn" (
+  seed: u64,
+) with test_tabs {
+  set_time_limit(240s)
+  jaws = assemble(each(biters))
+  tab = open_tab("/?jaws={recipe.write(jaws.design)}")
+  drawing = read_drawing(tab)
+  var dice = random.new(seed)
+  for _ in 0..40 {
+    // Each sponge is near some place that a jaw goes through.
+    flight = snap.release(jaws, dice.below(200))
+    passing = flight.frames[dice.below(flight.frames.size)].pose
+    bar = [Bar.upper_jaw, :lower_jaw][dice.below(2)]
+    on_jaw = geometry.between(passing.at(bar.from), passing.at(bar.to), dice.float().sqrt())
+    sponge = on_jaw + polar(360.0 * dice.float(), 20.0 + 120.0 * dice.float())
+
+    gap = drawing.least_gap(flight, sponge)
+    match judge(flight, sponge) {
+      :missed(by_mm) => expect gap > 0.0 and by_mm.ceil().is_near(gap, 3.0)
+      :knocked(_, _) | :slipped(_, _) => expect gap < 3.0
+      :caught(_, _) => expect gap < 3.0 or flight.shuts
+    }
+  }
 }
