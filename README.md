@@ -48,6 +48,10 @@ The proofs are about the model behind the picture. That the page draws that mode
 - Proved: all of that, and that no pin is anywhere else at any notch. Setting a band’s length or strength takes just the values in its slider’s range and step, and leaves the other three.
 - Only tested: that those ranges are the right ones, and that the resting pose, the snap, the trail’s dots, the figures and the dares follow the bands.
 
+**A bite that touches the sponge is never called a miss.** The teeth, the jaws and the cheek bar count, as wide as they’re drawn. The sponge counts as round, with a radius of 26 mm, and each row of teeth as solid. A sponge that’s touched between both jaws is caught or slips out. Any other touch knocks it away, unless the jaws only brush it and go on to get it into the mouth. A miss gives the least gap, to within 3 mm.
+- Proved: in every frame of a miss, the gap that’s measured is above zero, and no less than the one that’s given.
+- Only tested: measuring that gap, and that the one given is the least. Both are compared with the outlines that the page draws, for 3,000 sponges and six designs. Also tested are which verdict a touch gets, and that the teeth cost no catch that the bars alone would make.
+
 **A feeble snap is cut short.** It ends at the last notch that it reaches within 2,000 ms of the shark’s time, whatever the playback speed. If that’s short of the front, it hasn’t shut. The figures and the sponge go by the shortened snap. The jaws then ease to rest, which may be farther forward.
 - Proved: no snap lasts longer than 2,000 ms.
 - Only tested: that none is cut short sooner.
@@ -78,7 +82,7 @@ The proofs are about the model behind the picture. That the page draws that mode
 - Only tested: that each is drawn inside a sleeve. That’s read back from the drawing during a snap, for each species, for pegs in odd places, for the strongest bands and for generated designs. So is a stronger band’s being thicker.
 - Only looked at: the shape of the head and the pouches, and the styles.
 
-No proof says that the model never crashes. That’s only tested, and so are the bands’ pull, the speeds, the trail, the sponge, the links and that every dare can be won.
+No proof says that the model never crashes. That’s only tested, and so are the bands’ pull, the speeds, the trail, the links, that every dare can be won, and that no pull of an unchanged species wins any but the first.
 
 To test the page, three random visits compare it with a plain list of designs. After each step they read back the pivots, the lengths, the bends, the bands’ sliders, the side that each joint is on, the marked bar, and whether Undo, Redo and Make it shut are offered. Other tests use every shortcut and every control in the middle of a drag.
 
@@ -93,7 +97,7 @@ The facts under “The real shark” are unchecked.
 | Part | Files |
 |-|-|
 | The rules | geometry, design, pose, linkage, edits, workshop, flesh, rescue, glide |
-| The rest of the model | bands, snap, motion, bite, dares, species, recipe |
+| The rest of the model | bands, snap, motion, teeth, bite, dares, species, recipe |
 | State and input | bench (the design), exhibit (the moving or gliding jaws), prey, hand, commands, sharing |
 | The picture | tank, water, skin, skeleton, pins, ring, trail, sponge, svg |
 | Around it | app, caption, controls, figures, lengths, panel, dare_list, gallery, about |

@@ -1,8 +1,10 @@
 // What a snap does to the sponge.
 import ./design { Bar }
+import ./flesh
 import ./geometry { Point, distance, distance_to_segment, polar, sidedness, turn }
 import ./pose { Pose }
 import ./snap { Snap }
+import ./teeth
 
 pub const sponge_radius = 26.0
 
@@ -24,43 +26,85 @@ pub type Outcome =
   | slipped(ms: F64, seat: Seat)
   | caught(ms: F64, seat: Seat)
 
-// A sponge that's touched while it's between both jaws is carried along, and is caught if they then
-// close far enough to squeeze it. Any other touch knocks it away.
+// A sponge that a tooth or a jaw touches while it's between both jaws is carried along. Any other
+// touch knocks it away, unless the bars go on to seize it.
 pub fn judge(flight: Snap, sponge: Point) -> Outcome {
-  var nearest = F64.infinity(), knock: Outcome? = none
-  for frame in flight.frames {
-    gap = clearance(frame.pose, sponge)
-    nearest = min(nearest, gap)
-    if gap > 0.0 { continue }
-
-    if seat_in(frame.pose, sponge) is some(seat) {
-      is_squeezed = seat.room(flight.end().pose) < 2.0 * sponge_radius
-      return if is_squeezed { :caught(frame.ms, seat) } else { :slipped(frame.ms, seat) }
-    }
-
-    if knock is none {
-      away = (sponge - frame.pose.joint(:hinge)).heading()
-      knock = :knocked(frame.ms, sponge + polar(away, knocked_mm))
-    }
-
-    if gap < -give_mm { break }
+  // A miss touched nothing in any frame, and no frame came nearer than it says.
+  claim if result is :missed(by_mm) {
+    every frame in flight.frames { 0.0 < by_mm <= clearance(frame.pose, sponge) }
   }
 
-  if knock is some(knocked) { return knocked }
+  if seize(flight, sponge) is some(outcome) { return outcome }
 
-  // Jaws with a high arch can shut round a sponge without touching it.
-  last = flight.end()
-  if flight.shuts and seat_in(last.pose, sponge) is some(seat) { return :caught(last.ms, seat) }
+  var nearest = F64.infinity()
+  for frame in flight.frames {
+    gap = clearance(frame.pose, sponge)
+    if gap > 0.0 {
+      nearest = min(nearest, gap)
+      continue
+    }
+
+    if seat_in(frame.pose, sponge) is some(seat) { return carry(flight, frame.ms, seat) }
+    away = (sponge - frame.pose.joint(:hinge)).heading()
+    return :knocked(frame.ms, sponge + polar(away, knocked_mm))
+  }
+
   :missed(nearest)
 }
 
-fn clearance(now: Pose, sponge: Point) -> F64 {
-  var nearest = F64.infinity()
-  for bar in biting_bars {
-    nearest = min(nearest, distance_to_segment(sponge, now.at(bar.from), now.at(bar.to)))
+// A sponge that's carried along is caught if the jaws close far enough to squeeze it.
+fn carry(flight: Snap, ms: F64, seat: Seat) -> Outcome {
+  is_squeezed = seat.room(flight.end().pose) < 2.0 * sponge_radius
+  if is_squeezed { :caught(ms, seat) } else { :slipped(ms, seat) }
+}
+
+// It's none unless the bars themselves get the sponge into the mouth. The teeth sink in meanwhile.
+fn seize(flight: Snap, sponge: Point) -> Outcome? {
+  var is_brushed = false
+  for frame in flight.frames {
+    gap = distance_to_bars(frame.pose, sponge) - sponge_radius
+    if gap > 0.0 { continue }
+    if seat_in(frame.pose, sponge) is some(seat) { return carry(flight, frame.ms, seat) }
+    if gap < -give_mm { return none }
+    is_brushed = true
   }
 
-  nearest - sponge_radius
+  // Jaws with a high arch can shut round a sponge without touching it.
+  last = flight.end()
+  if is_brushed or not flight.shuts { return none }
+  :caught(last.ms, try seat_in(last.pose, sponge))
+}
+
+// From the edge of the sponge to the nearest tooth or jaw, as they're drawn.
+fn clearance(now: Pose, sponge: Point) -> F64 {
+  to_teeth =
+    min(distance_to_teeth(now, :upper_jaw, sponge), distance_to_teeth(now, :lower_jaw, sponge))
+  min(to_teeth, distance_to_bars(now, sponge) - flesh.bar_width / 2.0) - sponge_radius
+}
+
+fn distance_to_bars(now: Pose, point: Point) -> F64 {
+  var nearest = F64.infinity()
+  for bar in biting_bars {
+    nearest = min(nearest, distance_to_segment(point, now.at(bar.from), now.at(bar.to)))
+  }
+
+  nearest
+}
+
+// This is to the outline of the row, which is too narrow for a sponge to fit inside.
+fn distance_to_teeth(now: Pose, jaw: Bar, point: Point) -> F64 {
+  (root, tip) = (now.at(jaw.from), now.at(jaw.to))
+  (way, offset, length) = (tip - root, point - root, distance(root, tip).round())
+  inward = sidedness(root, tip, point) * teeth.side(jaw)
+  seen = Point { x: (way.x * offset.x + way.y * offset.y) / length, y: inward / length }
+
+  corners = teeth.outline(length)
+  var nearest = F64.infinity()
+  for i, corner in corners {
+    nearest = min(nearest, distance_to_segment(seen, corner, corners[(i + 1) % corners.size]))
+  }
+
+  nearest
 }
 
 // It's none if the sponge isn't between the jaws, or is beyond the end of the shorter one.

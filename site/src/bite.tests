@@ -17,10 +17,10 @@ test "a sponge in the path of the mouth is carried up between the teeth" {
   expect distance_to_segment(seat.place(shut), shut.joint(:hinge), shut.joint(:lower_tip)) < 2.0
 }
 
-test "a miss is measured from the teeth to the edge of the sponge" {
-  // The upper teeth stop at (966.24, 365.83).
+test "a miss is measured from the edge of the jaw to the edge of the sponge" {
+  // The upper jaw, which is 19 mm wide, stops at (966.24, 365.83).
   :missed(by_mm) = try_for(1066.24, 365.83) else panic("it should be missed")
-  expect by_mm.is_near(100.0 - 26.0, 0.01)
+  expect by_mm.is_near(100.0 - 9.5 - 26.0, 0.01)
 }
 
 test "a sponge that meets the top of the upper jaw, or only the chin, is knocked away" {
@@ -148,15 +148,14 @@ const biters: List<Design> = species.Species.all.map(species.design_of) + [
   with_bar(:upper_jaw, 280, of: with_bar(:lower_jaw, 330)),
 ]
 
-test "only a sponge that no drawn tooth or jaw touches is missed, and by the gap that's drawn" (
-  seed: u64,
-) with test_tabs {
+test "only a sponge that no drawn tooth or jaw touches is missed, and by the gap that's drawn"
+    with test_tabs {
   set_time_limit(240s)
   jaws = assemble(each(biters))
   tab = open_tab("/?jaws={recipe.write(jaws.design)}")
   drawing = read_drawing(tab)
-  var dice = random.new(seed)
-  for _ in 0..40 {
+  var dice = random.new(1)
+  for _ in 0..500 {
     // Each sponge is near some place that a jaw goes through.
     flight = snap.release(jaws, dice.below(200))
     passing = flight.frames[dice.below(flight.frames.size)].pose
@@ -169,6 +168,34 @@ test "only a sponge that no drawn tooth or jaw touches is missed, and by the gap
       :missed(by_mm) => expect gap > 0.0 and by_mm.ceil().is_near(gap, 3.0)
       :knocked(_, _) | :slipped(_, _) => expect gap < 3.0
       :caught(_, _) => expect gap < 3.0 or flight.shuts
+    }
+  }
+}
+
+// The rule from before the teeth counted, when only the middles of the bars could touch a sponge.
+fn is_caught_by_bars_alone(flight: Snap, sponge: Point) -> Bool {
+  var is_touched = false
+  for frame in flight.frames {
+    gaps = [Bar.cheek, :upper_jaw, :lower_jaw].map(bar => {
+      distance_to_segment(sponge, frame.pose.at(bar.from), frame.pose.at(bar.to)) - 26.0
+    })
+
+    if gaps.all(gap => gap > 0.0) { continue }
+    if seat_in(frame.pose, sponge) is some(seat) { return seat.room(flight.end().pose) < 52.0 }
+    if gaps.any(gap => gap < -18.0) { return false }
+    is_touched = true
+  }
+
+  not is_touched and flight.shuts and seat_in(flight.end().pose, sponge) is not none
+}
+
+test "the teeth never cost a catch that the bars alone would make" {
+  set_time_limit(120s)
+  flight = snap.release(assemble(each(biters)), each(0, 60, 120, 150))
+  for x in 400..1160 by 13 {
+    for y in 200..680 by 13 {
+      sponge = Point { x: F64(x), y: F64(y) }
+      if is_caught_by_bars_alone(flight, sponge) { expect judge(flight, sponge) is :caught(_, _) }
     }
   }
 }

@@ -5,8 +5,8 @@ import ./samples
 import ./snap
 import ./species { Species }
 
-fn wins(dare: Dare, jaws: Linkage) -> Bool {
-  flight = snap.release(jaws, jaws.back)
+fn wins(dare: Dare, jaws: Linkage, from: Int = 0) -> Bool {
+  flight = snap.release(jaws, from)
   dare.is_won_by(flight, bite.judge(flight, dare.sponge()), dare.sponge())
 }
 
@@ -29,6 +29,7 @@ test "every dare can be won in the way that its hint says" {
   expect wins(:far_side, with_longer_jaws(:harpoon, 60, 60))
 }
 
-test "after the first, no dare is won by just picking a species" {
-  expect not wins(each(Dare.all[1..]), each(Species.all).jaws())
+test "after the first, no dare is won by just picking a species, from any pull" {
+  (dare, jaws) = (each(Dare.all[1..]), each(Species.all).jaws())
+  for from in jaws.back..=jaws.front { expect not wins(dare, jaws, from: from) }
 }

@@ -5,6 +5,7 @@ import ./flesh
 import ./geometry { Point, distance }
 import ./pose { Pose }
 import ./svg
+import ./teeth
 
 pub view Cartilage(bar: Bar, now: Pose, is_lit: Bool, is_refused: Bool, ...g) {
   ends = svg.points([now.at(bar.from), now.at(bar.to)])
@@ -50,23 +51,22 @@ pub view Teeth(plan: design.Design, now: Pose) {
     <path
       class="teeth"
       transform={svg.along(now.at(bar.from), now.at(bar.to))}
-      d={fangs(plan.length(bar), if bar == :upper_jaw { 1.0 } else { -1.0 })}
+      d={fangs(plan.length(bar), teeth.side(bar))}
     />
   }
 }
 
-// A row of needles that curve toward the throat, with the longest at the tip of the jaw. `side` is
-// 1 for teeth that hang down, and -1 for teeth that stand up.
 fn fangs(jaw_length: F64, side: F64) -> Text {
-  var path = "", x = jaw_length + 6.0
-  while x > jaw_length * 0.25 {
-    height = side * (40.0 * x / jaw_length - 2.0)
-    root = svg.xy(Point { x, y: side * 12.0 })
-    out = svg.points([Point { x: 5.0, y: height * 0.6 }, Point { x: -6.0, y: height }])
-    home = svg.points([Point { x: 2.0, y: -height * 0.4 }, Point { x: -2.0, y: -height }])
-    path.add("M{root} q{out} q{home} Z ")
-    x -= 17.0
+  var path = ""
+  for tooth in teeth.row(jaw_length) {
+    out = sided([tooth.front_bend - tooth.root, tooth.point - tooth.root], side)
+    home = sided([tooth.back_bend - tooth.point, tooth.heel - tooth.point], side)
+    path.add("M{sided([tooth.root], side)} q{out} q{home} Z ")
   }
 
   path
+}
+
+fn sided(points: [Point], side: F64) -> Text {
+  svg.points(points.map(point => Point { x: point.x, y: side * point.y }))
 }

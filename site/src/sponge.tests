@@ -30,14 +30,15 @@ test "a timid pull misses" {
 }
 
 test "a miss says how far short the teeth fell" {
-  // The teeth stop 99.8 mm from the middle of this sponge, whose radius is 26 mm.
+  // The tip of the upper jaw stops 99.8 mm from the middle of this sponge. The jaw is 19 mm wide,
+  // and the sponge's radius is 26 mm.
   tab = open_tab("/")
   grab(tab, 905.0, 430.0)
   move_to(tab, 1066.0, 366.0)
   tab.pointer_up()
   tab.click("Snap")
   wait(2s)
-  expect caption(tab) == "Missed by 74 mm."
+  expect caption(tab) == "Missed by 65 mm."
 }
 
 test "the sponge can be dragged out of reach, but not out of the tank" {
@@ -77,8 +78,8 @@ test "a snap that's cut short misses the sponge by as much at any playback speed
   expect caption(tab) == "Snap!"
   wait(1200ms)
 
-  // At notch 229 the teeth are 61.2 mm from the middle of the sponge, whose radius is 26 mm.
-  expect caption(tab) == "Missed by 36 mm."
+  // At notch 229 the tip of the upper jaw is 61.2 mm from the middle of the sponge.
+  expect caption(tab) == "Missed by 26 mm."
 }
 
 test "a sponge that the teeth rake through after a short pull is no miss" {
