@@ -1,5 +1,5 @@
 // Helps the page tests to read the drawing back, and to take hold of things in it.
-import test_tabs { BrowserTab, css, role }
+import test_tabs { BrowserTab, css, open_blank_tab, role, wait }
 import ./design { Bar, Design, Knob, Pivot, Spot }
 import ./geometry { Point, distance }
 
@@ -56,6 +56,28 @@ pub fn carry(tab: BrowserTab, label: Str, dx: F64, dy: F64) {
   from = place_of(tab, label)
   grab(tab, from.x, from.y)
   move_to(tab, from.x + dx, from.y + dy)
+}
+
+pub fn sponge_of(tab: BrowserTab) -> Point {
+  style = attribute_of(tab, ".sponge", "style").cut_text("translate: ").1 else panic("no place")
+  read_point(style.cut(';').0.replace("px", "").replace(" ", ","))
+}
+
+pub fn open_phone(address: Str = "/") -> BrowserTab {
+  tab = open_blank_tab()
+  tab.add_touch_screen()
+  tab.resize(390, 800)
+  tab.visit(address)
+  tab
+}
+
+// Chooses a species, gives it a sling of this length, and lets its jaws settle.
+pub fn set_up(tab: BrowserTab, species: Str, sling_length: Int = 313) {
+  tab.set_frame_rate(10)
+  tab.click("Strange jaws")
+  tab.click(species)
+  tab.type(role(:field, "Sling length"), "{sling_length}")
+  wait(2s)
 }
 
 pub fn caption(tab: BrowserTab) -> Text { tab.texts(css(".caption")).join("") }
