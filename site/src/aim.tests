@@ -1,7 +1,10 @@
 // What a press in the tank takes.
+import random
 import test_tabs { BrowserTab, css, open_tab }
-import ./geometry { Point, distance }
+import ./design { Bar }
+import ./geometry { Point, distance, polar }
 import ./reading { carry, drawn_design, open_phone, place_of, set_up, sponge_of }
+import ./recipe
 import ./samples { with_bands, with_pivot }
 import ./species { design_of }
 
@@ -44,4 +47,94 @@ test "a press on a pivot takes it, and not the peg that overlaps it" with test_t
   tab.pointer_up()
   expect place_of(tab, "Snout pivot") == Point { x: 725.0, y: 170.0 }
   expect place_of(tab, "Sling peg") == Point { x: 745.0, y: 160.0 }
+}
+
+data Scene { pins: List<(Text, Point)>, bars: List<List<Point>>, sponge: Point, pin_reach: F64 }
+
+// How far outside the drawn sponge a point is. That's 65 by 57 mm with round corners, and tilted.
+fn Scene.gap_to_sponge(self, point: Point) -> F64 {
+  seen = polar((point - @sponge).heading() + 12.0, distance(@sponge, point))
+  Point { x: max(seen.x.abs() - 16.0, 0.0), y: max(seen.y.abs() - 12.0, 0.0) }.length() - 16.5
+}
+
+// The name of the pin or sponge that a press should take, by the README's words, or else "".
+fn Scene.rightful(self, press: Point) -> Text {
+  by_distance = @pins.sorted_by(((_, middle)) => distance(middle, press))
+  for (label, middle) in by_distance {
+    radius = if label.ends_with("pivot") or label.ends_with("peg") { 19.0 } else { 11.5 }
+    if distance(middle, press) <= radius { return label }
+  }
+
+  if @gap_to_sponge(press) <= 0.0 { return "Sponge" }
+  (to_pin, to_sponge) = (distance(by_distance[0].1, press), distance(@sponge, press))
+  if to_pin <= @pin_reach {
+    return if to_sponge < min(to_pin, 44.0) { "Sponge" } else { by_distance[0].0 }
+  }
+
+  is_on_bar = @bars.any(ends => geometry.distance_to_segment(press, ends[0], ends[1]) <= 19.0)
+  if to_sponge <= 44.0 and not is_on_bar { "Sponge" } else { "" }
+}
+
+fn held(tab: BrowserTab) -> Text {
+  if tab.count(css(".pin.held")) == 1 { return reading.attribute_of(tab, ".held", "aria-label") }
+  if tab.count(css(".sponge.afloat")) == 0 { "Sponge" } else { "" }
+}
+
+// Puts both pegs and the sponge close to a pin, and says where that is.
+fn crowd_round(tab: BrowserTab, label: Str, edit dice: random.Rng) -> Point {
+  // These bands are always slack, so the pegs don't change where the jaws rest.
+  var plan = with_bands(500, 500, 500, 0)
+  tab.visit("/?jaws={recipe.write(plan)}")
+  middle = place_of(tab, label)
+  for peg in [design.Pivot.sling_peg, :return_peg] {
+    place = middle + polar(360.0 * dice.float(), 5.0 + 35.0 * dice.float())
+    plan = with_pivot(peg, place.x.to_int_clamped(), place.y.to_int_clamped(), of: plan)
+  }
+
+  tab.visit("/?jaws={recipe.write(plan)}")
+  tab.set_frame_rate(4)
+  place = middle + polar(360.0 * dice.float(), 20.0 + 30.0 * dice.float())
+  swipe(tab, Point { x: 905.0, y: 430.0 }, place)
+  middle
+}
+
+test "in any crowd, a press takes what it's on, or else the nearest pin or sponge in reach"
+    with test_tabs {
+  set_time_limit(240s)
+  is_phone = each(true, false)
+  (label, seed) = each(("Snout pivot", 1), ("Throat pivot", 2), ("Knuckle", 3), ("Jaw hinge", 4))
+  tab = if is_phone { open_phone() } else { open_tab("/") }
+  tab.set_reduced_motion(true)  // This stops the sponge from bobbing.
+  var dice = random.new(u64(seed))
+  middle = crowd_round(tab, label, edit dice)
+  scene = Scene {
+    pins: design.pins.map(pin => (pin.label(), place_of(tab, pin.label()))),
+    bars: Bar.all.map(bar => reading.ends_of(tab, bar)),
+    sponge: sponge_of(tab),
+    pin_reach: if is_phone { 50.0 } else { 26.0 },
+  }
+
+  var taken = Set<Text>()
+  for _ in 0..30 {
+    press = middle + polar(360.0 * dice.float(), 80.0 * dice.float())
+    wanted = scene.rightful(press)
+
+    // A press on a border may go either way, and the browser draws a stray finger to what's near.
+    is_on_border =
+      [0, 1, 2, 3, 4, 5].any(i => scene.rightful(press + polar(60.0 * F64(i), 1.0)) != wanted)
+    if is_on_border or (is_phone and wanted == "") { continue }
+
+    if is_phone {
+      tab.finger_down(css("#tank"), press.x, press.y)
+    } else {
+      reading.grab(tab, press.x, press.y)
+    }
+
+    expect held(tab) == wanted
+    tab.press("escape")
+    if is_phone { tab.cancel_touch() } else { tab.pointer_up() }
+    taken.add(wanted)
+  }
+
+  expect taken.size >= 3 and taken.has("Sponge")
 }
