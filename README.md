@@ -40,6 +40,10 @@ The proofs are about the model behind the picture. That the page draws that mode
 - Proved: a design that fits through its stroke is accepted. A design is refused only at a notch that the swing arm would reach, where the bar that’s named can’t meet its partner, hits the glass, or is a lower jaw that’s crossed in mid-stroke or folds back. Two bars that reach each other always meet, if their other ends are at least 20 mm apart and they’re at least 5.1° from lying in line. Which of the two is named is proved too.
 - Only tested: the words of a refusal, including whether it says “couldn’t reach” or “would jam”, and which bar is marked for a drag to a mirror position.
 
+**A press takes what it’s on.** On a pin as it’s drawn, it takes that pin, or where pins overlap, the one whose middle is nearest. Any other press on the drawn sponge takes the sponge, even where a bar crosses it. Elsewhere it takes the pin or sponge with the nearest middle, of those in reach. A pin’s reach is 26 mm, or 50 mm in a window up to 640 px wide, and the sponge’s is 44 mm. If no pin is in reach, a press on a bar beside the sponge takes the bar. **In a tie, the one that’s drawn on top wins.** So any pin beats the sponge, a joint beats a peg, and a peg beats a pivot. Between two of a kind, it’s the later in the Tab order.
+- Proved: of the pins and the sponge that a press is on or in reach of, none has a better right than the one that’s chosen. One is always chosen, unless the press is left to a bar.
+- Only tested: finding those, which the browser does, and the tie. So is that the name on show and the focus go with the choice.
+
 **An edit changes only what it names.**
 - Proved: a slider sets its own bar’s length, and moving a pivot changes only that pivot. Dragging a joint changes only the bars that end there, and for the teeth, their own jaw’s bend. None of those changes a band. An accepted edit becomes the design on show.
 - Only tested: that a dragged pivot or joint follows the pointer, and that the hinge and the teeth never move away from it. That last test holds the jaws in mid-stroke. When they rest farther forward, the hinge can move away, which is a bug.
@@ -96,9 +100,9 @@ The facts under “The real shark” are unchecked.
 
 | Part | Files |
 |-|-|
-| The rules | geometry, design, pose, linkage, edits, workshop, flesh, rescue, glide |
+| The rules | geometry, design, pose, linkage, edits, workshop, flesh, rescue, glide, aim |
 | The rest of the model | bands, snap, motion, teeth, bite, dares, species, recipe |
-| State and input | bench (the design), exhibit (the moving or gliding jaws), prey, hand, commands, sharing |
+| State and input | bench (the design), exhibit (the moving or gliding jaws), prey, sight, hand, commands, sharing |
 | The picture | tank, water, skin, skeleton, pins, ring, trail, sponge, svg |
 | Around it | app, caption, controls, figures, lengths, panel, dare_list, gallery, about |
 

@@ -138,3 +138,28 @@ test "in any crowd, a press takes what it's on, or else the nearest pin or spong
 
   expect taken.size >= 3 and taken.has("Sponge")
 }
+
+test "the name that shows, and the arrow keys afterward, go with what a press takes"
+    with test_tabs {
+  tab = open_tab("/?jaws={recipe.write(with_pivot(:return_peg, 745, 160))}")
+  reading.move_to(tab, 725.0, 160.0)
+  expect reading.attribute_of(tab, ".hovered", "aria-label") == "Snout pivot"
+  if each(true, false) {
+    tab.pointer_down()
+    tab.pointer_up()
+  } else {
+    tab.finger_down(css("#tank"), 725.0, 160.0)
+    tab.finger_up()
+  }
+
+  tab.press("down")
+  expect place_of(tab, "Snout pivot") == Point { x: 725.0, y: 165.0 }
+  tab.hover("Snap")
+  expect tab.count(css(".hovered")) == 0
+}
+
+test "of two pins in the same place, a press takes the one on top" with test_tabs {
+  tab = open_tab("/?jaws={recipe.write(with_pivot(:return_peg, 725, 160))}")
+  reading.grab(tab, 730.0, 155.0)
+  expect held(tab) == "Return peg"
+}

@@ -119,9 +119,9 @@ fn take_step(tab: BrowserTab, edit model: Model, step: Step) {
 }
 
 fn drag(tab: BrowserTab, edit model: Model, pivot: Pivot, shifts: [Point], ending: Ending) {
-  // A press might pick up another pin that's this close.
+  // A press might pick up another pin that's right on top of this one.
   from = place_of(tab, pivot.label)
-  if design.pins.count(pin => distance(place_of(tab, pin.label()), from) < 30.0) > 1 { return }
+  if design.pins.count(pin => distance(place_of(tab, pin.label()), from) < 1.0) > 1 { return }
 
   reading.grab(tab, from.x, from.y)
   var last_fit = model.jaws().design

@@ -1,11 +1,13 @@
 // Turns gestures into changes to the exhibit. There's one at a time, in the tank or on a slider.
+import ./aim { Target }
 import ./bench
 import ./design { Bar, Design, Pin, Slider }
 import ./edits { Edit }
 import ./exhibit
 import ./geometry { Point }
-import ./pose { tank_width }
+import ./pose
 import ./prey
+import ./sight { locate }
 
 pub type Thing = ring | bar(Bar) | pin(Pin) | sponge(taken_from: Point)
 
@@ -18,8 +20,12 @@ type Gesture = idle | gripping(Grip) | sliding(Slider) | tugging
 var gesture = Gesture.idle
 live grip: Grip? = if @gesture is :gripping(held) { held } else { none }
 
-// A thing hears a press before the tank does, but only the tank can say where the press was.
+// The topmost thing hears a press before the tank does, but only the tank can say where the press
+// was, and whether it was meant for a pin or the sponge below.
 var touched: Thing? = none
+
+// What a press would take, if it's a pin or the sponge.
+pub var hovered: Target? = none
 
 // The pin that's being dragged and where it's wanted, which may not be where it can go.
 pub var reaching: (Pin, Point)? = none
@@ -29,11 +35,29 @@ pub live holding = @grip?.thing
 pub fn touch(thing: Thing) { @touched = thing }
 
 pub fn press(event: PointerEvent) {
-  thing = @touched.take() else return
+  topmost = @touched.take()
   if @grip is not none or event.button != 0 { return }
+  target = sight.target_of(event)
+  thing = target.map(thing_for) else topmost else return
+  if target is some(meant) and thing != topmost {
+    // The browser would give the focus, and so the arrow keys, to the topmost.
+    event.prevent_default()
+    sight.focus(meant)
+  }
+
   exhibit.end_glide()
   take_hold(:gripping(Grip { thing, pointer: event.id, from: locate(event), notch: exhibit.notch }))
 }
+
+fn thing_for(target: Target) -> Thing {
+  if target is :pin(pin) { :pin(pin) } else { :sponge(prey.home) }
+}
+
+pub fn hover(event: PointerEvent) {
+  @hovered = if @grip is none { sight.target_of(event) } else { none }
+}
+
+pub fn leave_tank() { @hovered = none }
 
 fn take_hold(take next: Gesture) {
   finish()
@@ -43,6 +67,7 @@ fn take_hold(take next: Gesture) {
 }
 
 pub fn move(event: PointerEvent) {
+  hover(event)
   held = gripped_by(event) else return
   shift = locate(event) - held.from
   match held.thing {
@@ -159,8 +184,4 @@ task cancel_on_leaving {
 fn gripped_by(event: PointerEvent) -> Grip? {
   held = try @grip
   if held.pointer == event.id { held } else { none }
-}
-
-fn locate(event: PointerEvent) -> Point {
-  Point { x: event.x, y: event.y } * (tank_width / event.width)
 }

@@ -17,8 +17,8 @@ text {
   opacity: 0;
 }
 
-.pin:is(:hover, :focus-visible, .held) .target { fill-opacity: 0.25 }
-.pin:is(:hover, :focus-visible, .held) text { opacity: 1 }
+.pin:is(.hovered, :focus-visible, .held) .target { fill-opacity: 0.25 }
+.pin:is(.hovered, :focus-visible, .held) text { opacity: 1 }
 .pin:focus-visible .target { stroke: white; stroke-width: 2 }
 
 .unreachable { fill: none; stroke: var(--refused); stroke-width: 5; stroke-linecap: round }

@@ -22,6 +22,7 @@ view Handle(pin: Pin) {
   <g
     class="pin"
     class.peg={pin is :pivot(:sling_peg | :return_peg)}
+    class.hovered={hand.hovered == some(:pin(pin))}
     class.held={hand.holding == some(:pin(pin))}
     transform={svg.moved_to(exhibit.now.at(pin))}
     tabindex="0"

@@ -24,6 +24,8 @@ pub view Tank(skin_percent: Int) {
     aria-label="The shark"
     on.pointerdown={hand.press(event)}
     on.pointermove={hand.move(event)}
+    on.pointerover={hand.hover(event)}
+    on.pointerleave={hand.leave_tank()}
     on.pointerup={hand.lift(event)}
     on.pointercancel={hand.lose(event)}
   >
