@@ -1,4 +1,5 @@
 import test_tabs { css, open_tab, role, wait }
+import ./geometry { distance }
 import ./reading {
   caption, carry, drawn_lengths, ends_of, goblin_lengths, marked_bars, move_to, place_of,
 }
@@ -114,4 +115,42 @@ test "a dragged pivot stays under its finger when another finger leaves a slider
 
   tab.click("Undo")
   expect place_of(tab, "Sling peg").x == 830.0 and drawn_lengths(tab)[6] < 265.0
+}
+
+test "the hinge of jaws that rest shut doesn't run from the pointer" {
+  tab = open_tab("/")
+  reading.set_up(tab, "Harpoon", sling_length: 150)
+  reading.grab(tab, 834.0, 329.0)
+  move_to(tab, 834.0, 249.0)
+  expect distance(place_of(tab, "Jaw hinge"), Point { x: 834.0, y: 249.0 }) <= 81.0
+}
+
+test "a heel or a knuckle that rests at the end of the stroke keeps to the pointer's path" {
+  (species, sling_length, label, from, to) = each(
+    ("Uppercut", 200, "Heel", Point { x: 564.0, y: 279.0 }, Point { x: 524.0, y: 349.0 }),
+    ("Goblin shark", 450, "Knuckle", Point { x: 577.0, y: 287.0 }, Point { x: 512.0, y: 367.0 }),
+  )
+
+  tab = open_tab("/")
+  reading.set_up(tab, species, sling_length: sling_length)
+  reading.grab(tab, from.x, from.y)
+  for step in 1..=10 {
+    pointer = geometry.between(from, to, F64(step) / 10.0)
+    move_to(tab, pointer.x, pointer.y)
+    joint = place_of(tab, label)
+    expect geometry.distance_to_segment(joint, from, pointer) <= 2.0
+    expect distance(joint, pointer) <= 2.0 or caption(tab).starts_with("That won’t fit.")
+  }
+}
+
+test "an arrow key that would cross shut jaws leaves the heel where it is, and says why" {
+  tab = open_tab("/")
+  reading.set_up(tab, "Uppercut", sling_length: 200)
+  before = place_of(tab, "Heel")
+  tab.press_in("Heel", "down")
+  expect place_of(tab, "Heel") == before
+  expect caption(tab) == "That won’t fit. The lower jaw would pass through the upper jaw."
+  tab.press_in("Heel", "up")
+  expect distance(place_of(tab, "Heel"), before + Point { y: -5.0 }) <= 2.0
+  expect marked_bars(tab) == []
 }
