@@ -22,6 +22,7 @@ pub fn for_slider(plan: Design, slider: Slider, value: Int) -> Edit? {
 pub fn apply(before: Linkage, change: Edit) -> Linkage fails Refusal {
   claim if succeeds { is_carried_out(change, result.design) }
   claim if succeeds { leaves_the_rest(change, before.design, result.design) }
+  claim if succeeds { keeps_up(change, result) }
 
   // Tuning is never refused, and leaves the stroke as it was.
   claim if change is :tune(_) {
@@ -48,11 +49,18 @@ pub fn apply(before: Linkage, change: Edit) -> Linkage fails Refusal {
 spec fn is_carried_out(change: Edit, after: Design) -> Bool {
   match change {
     :move(:pivot(pivot), to, _) => after.pivots[Int(pivot)] == nearest_spot(to)
-    :move(:joint(_), _, _) => true  // Where a dragged joint ends up is left to the tests.
+    :move(:joint(_), _, _) => true  // That's up to `keeps_up`.
     :resize(bar, length) => after.bars[Int(bar)] == length
     :tune(bands) => after.bands == bands
     :load(plan) => identical(after, plan)
   }
+}
+
+// The jaws can still be drawn where they were held, and a knuckle or a heel is then at the pointer.
+spec fn keeps_up(change: Edit, after: Linkage) -> Bool {
+  :move(:joint(joint), to, notch) = change else return true
+  after.back <= notch <= after.front
+    and (joint is not (:knuckle | :heel) or distance(after.pose(notch).joint(joint), to) <= 2.0)
 }
 
 spec fn leaves_the_rest(change: Edit, before: Design, after: Design) -> Bool {

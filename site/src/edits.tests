@@ -1,3 +1,4 @@
+import random
 import ./samples { Nudge, with_bar, with_pivot }
 import ./species
 
@@ -103,4 +104,24 @@ test "the hinge and the teeth never move away from the pointer" (places: [(Colum
     expect distance(after.pose(notch).joint(joint), to)
       <= distance(jaws.pose(notch).joint(joint), to) + 0.01
   }
+}
+
+test "wherever any jaws are held, an accepted move never takes a joint from the pointer" {
+  set_time_limit(120s)
+  (kind, joint) = (each(species.Species.all), each(Joint.all))
+  var dice = random.new(1), jaws = kind.jaws(), accepted = 0
+  for _ in 0..600 {
+    // Each move starts from the last, and most are at an end of the stroke.
+    notch =
+      [jaws.back, jaws.front, jaws.back + dice.below(jaws.front - jaws.back + 1)][dice.below(3)]
+    from = jaws.pose(notch).joint(joint)
+    to = from + geometry.polar(360.0 * dice.float(), 5.0 + 150.0 * dice.float() * dice.float())
+    jaws = apply(jaws, :move(:joint(joint), to, notch)) catch _ { continue }
+
+    gap = distance(jaws.pose(notch).joint(joint), to)
+    expect gap <= if joint is (:knuckle | :heel) { 2.0 } else { distance(from, to) + 0.01 }
+    accepted += 1
+  }
+
+  expect accepted > 100
 }
