@@ -37,7 +37,7 @@ The proofs are about the model behind the picture. That the page draws that mode
 
 **An edit that can’t be assembled is refused, with the offending bar marked.** Of two bars that can’t meet, that’s the one that was changed, or else the one on the pivot. A drag that goes too far stays where it last fitted.
 - Proved: a refused edit changes neither the design nor its history.
-- Proved: a design that fits through its stroke is accepted. A design is refused only at a notch that the swing arm would reach, where the bar that’s named can’t meet its partner, hits the glass, or is a lower jaw that’s crossed in mid-stroke or folds back. Two bars that reach each other always meet, if their other ends are at least 20 mm apart and they’re at least 5.1° from lying in line. Which of the two is named is proved too.
+- Proved: a design that fits through its stroke is accepted, unless a dragged joint would leave the pointer, as below. A design is refused only at a notch that the swing arm would reach, where the bar that’s named can’t meet its partner, hits the glass, or is a lower jaw that’s crossed in mid-stroke or folds back. Two bars that reach each other always meet, if their other ends are at least 20 mm apart and they’re at least 5.1° from lying in line. Which of the two is named is proved too.
 - Only tested: the words of a refusal, including whether it says “couldn’t reach” or “would jam”, and which bar is marked for a drag to a mirror position.
 
 **A press takes what it’s on.** On a pin as it’s drawn, it takes that pin, or where pins overlap, the one whose middle is nearest. Any other press on the drawn sponge takes the sponge, even where a bar crosses it. Elsewhere it takes the pin or sponge with the nearest middle, of those in reach. A pin’s reach is 26 mm, or 50 mm in a window up to 640 px wide, and the sponge’s is 44 mm. If no pin is in reach, a press on a bar beside the sponge takes the bar. **In a tie, the one that’s drawn on top wins.** So any pin beats the sponge, a joint beats a peg, and a peg beats a pivot. Between two of a kind, it’s the later in the Tab order.
@@ -46,7 +46,11 @@ The proofs are about the model behind the picture. That the page draws that mode
 
 **An edit changes only what it names.**
 - Proved: a slider sets its own bar’s length, and moving a pivot changes only that pivot. Dragging a joint changes only the bars that end there, and for the teeth, their own jaw’s bend. None of those changes a band. An accepted edit becomes the design on show.
-- Only tested: that a dragged pivot or joint follows the pointer, and that the hinge and the teeth never move away from it. That last test holds the jaws in mid-stroke. When they rest farther forward, the hinge can move away, which is a bug.
+- Only tested: that a dragged pivot follows the pointer.
+
+**A joint never runs from the pointer that holds it.** Wherever the jaws rest, the swing arm stays at its notch while a joint is held. A knuckle or a heel stays within 2 mm of the pointer. The hinge and the teeth get as near as they can, and no move leaves them farther from it than if they’d stayed put. A joint that can’t follow stays where it last could, with a bar marked, and the caption says why. That happens if the teeth would cross before the swing arm got to that notch, if a knuckle or a heel would need a bar under 40 mm or over 420 mm, or if its bars are so nearly in line that no whole lengths get it there. An arrow key is a drag of 5 mm, after which the jaws ease to rest. “The pointer” allows for where on the joint it took hold.
+- Checked on every move, and proved never to be skipped: the notch is still in the stroke, and a knuckle or a heel is within 2 mm. It’s proved too that a move which passes, and can be assembled without a flip, is accepted.
+- Only tested: that the lengths which are tried are the best ones, the reason that’s given, and that the hinge and the teeth never move away. The tests hold each species at both ends of its stroke, and in between.
 
 **Tuning a band is never refused, and never changes a bar, a pivot or the stroke.**
 - Proved: all of that, and that no pin is anywhere else at any notch. Setting a band’s length or strength takes just the values in its slider’s range and step, and leaves the other three.

@@ -4,6 +4,9 @@ import ./geometry { Point, distance, sidedness }
 import ./linkage { Linkage, assemble }
 import ./pose { Notch, Pose, Refusal }
 
+// A knuckle or a heel that's this many millimeters from the pointer still counts as under it.
+const leeway = 2.0
+
 // A pin is moved while the jaws are held at some notch.
 pub type Edit =
   | move(Pin, to: Point, notch: Notch)
@@ -29,10 +32,11 @@ pub fn apply(before: Linkage, change: Edit) -> Linkage fails Refusal {
     succeeds and result.back == before.back and result.front == before.front
   }
 
-  // An edit is refused only for a drag to a mirror position, or a design that can't be assembled.
+  // An edit is refused only for a drag to a mirror position, a design that can't be assembled, or a
+  // joint that wouldn't keep up with the pointer.
   claim if is_mirroring(before, change) { fails Refusal { fault: :mirrored, .. } }
   claim if redraw(before, change) returns wanted {
-    succeeds == (assemble(wanted) succeeds)
+    succeeds == (assemble(wanted) returns fitted and keeps_up(change, fitted))
       and (if assemble(wanted) fails jam {
         fails refusal and refusal == blame(jam, before.design, wanted)
       })
@@ -43,7 +47,34 @@ pub fn apply(before: Linkage, change: Edit) -> Linkage fails Refusal {
     proof linkage.bands_leave_the_stroke(before, plan)
   }
 
-  assemble(plan) catch refusal { fail blame(refusal, before.design, plan) }
+  after = assemble(plan) catch refusal { fail blame(refusal, before.design, plan) }
+  if change is :move(:joint(joint), to, notch) { check_arrival(after, joint, to, notch) }
+  after
+}
+
+fn check_arrival(after: Linkage, joint: Joint, to: Point, notch: Notch) fails Refusal {
+  // If the teeth now meet sooner, the jaws would be drawn there, and take the joint with them.
+  if not (after.back <= notch <= after.front) {
+    fail Refusal { bar: :lower_jaw, fault: :crosses_jaws, notch }
+  }
+
+  (link, arm) = elbow_bars(joint) else return
+  held = after.pose(notch)
+  if distance(held.joint(joint), to) <= leeway { return }
+  for bar in [link, arm] {
+    wanted = distance(held.at(bar.from), to)
+    if wanted < F64(design.shortest) { fail Refusal { bar, fault: :too_short, notch } }
+    if wanted > F64(design.longest) { fail Refusal { bar, fault: :too_long, notch } }
+  }
+
+  fail Refusal { bar: link, fault: :in_line, notch }
+}
+
+// The bar from a pivot and the bar from the hinge, for the two joints where those meet.
+table elbow_bars(joint: Joint) -> (Bar, Bar)? {
+  :knuckle => (:hanger, :cheek)
+  :heel    => (:strut, :lever)
+  else     => none
 }
 
 spec fn is_carried_out(change: Edit, after: Design) -> Bool {
@@ -137,16 +168,22 @@ fn move_joint(edit plan: Design, held: Pose, joint: Joint, to: Point, notch: Not
 // where it was dragged.
 fn move_elbow(edit plan: Design, held: Pose, link: Bar, arm: Bar, to: Point, notch: Notch)
     fails Refusal {
-  if sidedness(held.at(arm.from), held.at(link.from), to) <= 0.0 {
-    fail Refusal { bar: link, fault: :mirrored, notch }
-  }
-
-  recut(edit plan, held, link, to)
-  recut(edit plan, held, arm, to)
+  (hinge, pivot) = (held.at(arm.from), held.at(link.from))
+  if sidedness(hinge, pivot, to) <= 0.0 { fail Refusal { bar: link, fault: :mirrored, notch } }
+  (plan.bars[Int(arm)], plan.bars[Int(link)]) = lengths_to(to, hinge, pivot)
 }
 
-fn recut(edit plan: Design, held: Pose, bar: Bar, to: Point) {
-  plan.bars[Int(bar)] = nearest_length(distance(held.at(bar.from), to))
+// Between bars that are nearly in line, half a millimeter moves their joint a long way. So the
+// lengths are rounded up or down, if that gets it to the pointer and the nearest ones don't.
+fn lengths_to(to: Point, hinge: Point, pivot: Point) -> (Length, Length) {
+  (arm, link) = (distance(hinge, to), distance(pivot, to))
+  for (more_arm, more_link) in [(0.0, 0.0), (0.5, -0.5), (-0.5, 0.5), (0.5, 0.5), (-0.5, -0.5)] {
+    lengths = (nearest_length(arm + more_arm), nearest_length(link + more_link))
+    joint = geometry.meet(hinge, F64(lengths.0), pivot, F64(lengths.1)) else continue
+    if distance(joint, to) <= leeway { return lengths }
+  }
+
+  (nearest_length(arm), nearest_length(link))
 }
 
 // A bar that can't turn toward a point gets as close to it as its own heading allows.
@@ -222,6 +259,9 @@ pub fn explain(refusal: Refusal) -> Text {
     :hits_glass => "would hit the glass {moment(refusal.notch)}"
     :crosses_jaws => "would pass through the upper jaw"
     :folds_back => "would fold back into the throat"
+    :too_short => "would have to be shorter than {design.shortest} mm"
+    :too_long => "would have to be longer than {design.longest} mm"
+    :in_line => "would be too nearly in line with the {other}"
   }
 
   "The {refusal.bar.label.lower_ascii()} {trouble}."

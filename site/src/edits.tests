@@ -3,14 +3,15 @@ import ./samples { Nudge, with_bar, with_pivot }
 import ./species
 
 const shark = assemble(design.goblin) catch _ { panic("the goblin shark should fit") }
+const harpoon = species.Species.harpoon.jaws()
 
 // At this notch the hinge is straight below the ear pivot, at (560, 365).
 const upright = 208
 
 fn moved(pin: Pin, x: F64, y: F64) -> Linkage { apply(shark, :move(pin, Point { x, y }, upright)) }
 
-fn complaint(change: Edit) -> Text {
-  _ = apply(shark, change) catch refusal { return explain(refusal) }
+fn complaint(change: Edit, of: Linkage = shark) -> Text {
+  _ = apply(of, change) catch refusal { return explain(refusal) }
   "It was accepted."
 }
 
@@ -124,4 +125,41 @@ test "wherever any jaws are held, an accepted move never takes a joint from the 
   }
 
   expect accepted > 100
+}
+
+test "a joint that can't get to the pointer is refused, and the bar that's in its way is named" {
+  expect complaint(:move(:joint(:heel), Point { x: 530.0, y: 345.0 }, upright))
+    == "The jaw lever would have to be shorter than 40 mm."
+  expect complaint(:move(:joint(:heel), Point { x: 200.0, y: 20.0 }, shark.front))
+    == "The throat strut would have to be longer than 420 mm."
+  expect complaint(:move(:joint(:heel), Point { x: 200.0, y: 385.0 }, upright))
+    == "The lower jaw would pass through the upper jaw."
+  expect complaint(:move(:joint(:knuckle), Point { x: 515.0, y: 270.0 }, 0), of: harpoon)
+    == "The hanger would be too nearly in line with the cheek bar."
+}
+
+test "bars are too nearly in line only where no whole lengths would put their joint at the pointer" {
+  (hinge, snout) = (harpoon.pose(0).joint(:hinge), harpoon.design.place(:snout))
+  var refusals = 0
+  for x in 510..600 by 3 {
+    for y in 240..290 by 3 {
+      to = Point { x: F64(x), y: F64(y) }
+      _ = apply(harpoon, :move(:joint(:knuckle), to, 0)) catch refusal {
+        if refusal.fault != :in_line { continue }
+        refusals += 1
+        for cheek in [-2.0, -1.0, 0.0, 1.0, 2.0].map(more => distance(hinge, to).round() + more) {
+          for hanger in [-2.0, -1.0, 0.0, 1.0, 2.0].map(
+            more => distance(snout, to).round() + more
+          ) {
+            knuckle = geometry.meet(hinge, cheek, snout, hanger) else continue
+            expect distance(knuckle, to) > 2.0
+          }
+        }
+
+        continue
+      }
+    }
+  }
+
+  expect refusals > 10
 }
