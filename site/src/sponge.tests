@@ -1,5 +1,6 @@
 import test_tabs { BrowserTab, becomes_true, css, open_tab, role, wait }
-import ./reading { caption, grab, grab_ring, move_to }
+import ./geometry { distance }
+import ./reading { caption, grab, grab_ring, move_to, sponge_of }
 import ./recipe
 import ./samples
 
@@ -110,4 +111,21 @@ test "a miss is measured from the point of a tooth, if that comes nearer than th
   tab.click("Snap")
   wait(2s)
   expect [50, 51, 52, 53, 54, 55, 56].any(gap => caption(tab) == "Missed by {gap} mm.")
+}
+
+test "a sponge that's been knocked away is picked up where it lies" {
+  tab = open_tab("/")
+  grab(tab, 905.0, 430.0)
+  move_to(tab, 930.0, 340.0)
+  tab.pointer_up()
+  tab.click("Snap")
+  wait(1600ms)
+  lying = sponge_of(tab)
+  expect distance(lying, Point { x: 1019.0, y: 346.0 }) < 25.0
+
+  grab(tab, lying.x, lying.y)
+  move_to(tab, lying.x, lying.y + 100.0)
+  tab.pointer_up()
+  wait(2s)
+  expect distance(sponge_of(tab), lying + Point { y: 100.0 }) < 0.1
 }
