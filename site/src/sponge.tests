@@ -3,6 +3,7 @@ import ./geometry { distance }
 import ./reading { caption, grab, grab_ring, move_to, sponge_of }
 import ./recipe
 import ./samples
+import ./species
 
 with test_tabs
 
@@ -128,4 +129,42 @@ test "a sponge that's been knocked away is picked up where it lies" {
   tab.pointer_up()
   wait(2s)
   expect distance(sponge_of(tab), lying + Point { y: 100.0 }) < 0.1
+}
+
+// Where the browser has put it, whatever the page has asked for.
+fn seen_at(tab: BrowserTab) -> Point {
+  (tank, box) = (tab.bounding_box(css("#tank")), tab.bounding_box(css(".sponge .target")))
+  Point { x: box.x + box.width / 2.0 - tank.x, y: box.y + box.height / 2.0 - tank.y }
+    * (1200.0 / tank.width)
+}
+
+test "wherever a bite has put the sponge, it keeps to a pointer that grabs it, until Escape" {
+  set_time_limit(120s)
+
+  // The first two are carried, and the last is knocked nearer the glass than a drag could take it.
+  (kind, home) = each<(species.Species, Point)>(
+    (:goblin, Point { x: 905.0, y: 430.0 }),
+    (:goblin, Point { x: 690.0, y: 500.0 }),
+    (:goblin, Point { x: 930.0, y: 340.0 }),
+    (:harpoon, Point { x: 1075.0, y: 370.0 }),
+  )
+
+  tab = open_tab("/?jaws={recipe.write(species.design_of(kind))}")
+  tab.set_frame_rate(10)
+  grab(tab, 905.0, 430.0)
+  move_to(tab, home.x, home.y)
+  tab.pointer_up()
+  tab.click("Snap")
+  wait(each(1700ms, 2s))
+  lying = seen_at(tab)
+  expect distance(lying, home) > 40.0 and (lying.x > 1170.0) == (kind == :harpoon)
+
+  // The press is off its middle, and clear of the teeth's pins.
+  press = lying + Point { x: -5.0, y: 20.0 }
+  grab(tab, press.x, press.y)
+  expect distance(seen_at(tab), lying) < 0.5
+  move_to(tab, press.x - 3.0, press.y + 60.0)
+  expect distance(seen_at(tab), lying + Point { x: -3.0, y: 60.0 }) < 0.5
+  tab.press("escape")
+  expect sponge_of(tab) == home
 }
