@@ -52,6 +52,9 @@ The proofs are about the model behind the picture. That the page draws that mode
 - Checked on every move, and proved never to be skipped: the notch is still in the stroke, and a knuckle or a heel is within 2 mm. It’s proved too that a move which passes, and can be assembled without a flip, is accepted.
 - Only tested: that the lengths which are tried are the best ones, the reason that’s given, and that the hinge and the teeth never move away. The tests hold each species at both ends of its stroke, and in between.
 
+**The sponge is picked up from where it’s drawn,** even in the mouth or while it drifts home. Where it’s let go becomes its home, at least 40 mm from the glass. Escape sends it back to its old one.
+- Only tested: grabbing it in the mouth and where it’s been knocked. The tests’ browser skips the drift, so a grab in the middle of that was only tried by hand.
+
 **Tuning a band is never refused, and never changes a bar, a pivot or the stroke.**
 - Proved: all of that, and that no pin is anywhere else at any notch. Setting a band’s length or strength takes just the values in its slider’s range and step, and leaves the other three.
 - Only tested: that those ranges are the right ones, and that the resting pose, the snap, the trail’s dots, the figures and the dares follow the bands.

@@ -9,10 +9,10 @@ import ./pose
 import ./prey
 import ./sight { locate }
 
-pub type Thing = ring | bar(Bar) | pin(Pin) | sponge(taken_from: Point)
+pub type Thing = ring | bar(Bar) | pin(Pin) | sponge(home: Point)
 
-// `notch` is where the jaws were when the thing was picked up.
-data Grip { thing: Thing, pointer: Int, from: Point, notch: pose.Notch }
+// `notch` and `sponge` are where the jaws and the sponge were drawn when the thing was picked up.
+data Grip { thing: Thing, pointer: Int, from: Point, notch: pose.Notch, sponge: Point }
 
 // `tugging` is holding the ring with the keys.
 type Gesture = idle | gripping(Grip) | sliding(Slider) | tugging
@@ -46,7 +46,9 @@ pub fn press(event: PointerEvent) {
   }
 
   exhibit.end_glide()
-  take_hold(:gripping(Grip { thing, pointer: event.id, from: locate(event), notch: exhibit.notch }))
+  (from, notch, sponge) = (locate(event), exhibit.notch, sight.sponge_place())
+  take_hold(:gripping(Grip { thing, pointer: event.id, from, notch, sponge }))
+  if thing is :sponge(_) { prey.move_to(sponge, from: sponge) }
 }
 
 fn thing_for(target: Target) -> Thing {
@@ -73,7 +75,7 @@ pub fn move(event: PointerEvent) {
   match held.thing {
     // The ring slides a millimeter for each notch.
     :ring | :bar(_) => exhibit.pull_to((F64(held.notch) + shift.x).round().to_int_clamped())
-    :sponge(taken_from) => prey.move_to(taken_from + shift)
+    :sponge(_) => prey.move_to(held.sponge + shift, from: held.sponge)
     :pin(pin) => {
       wanted = bench.shop.kept.pose(held.notch).at(pin) + shift
       @reaching = (pin, wanted)
@@ -97,6 +99,7 @@ pub fn lose(event: PointerEvent) {
 pub fn finish() {
   exhibit.end_glide()
   if @gesture is (:gripping(_) | :tugging) { exhibit.relax() }
+  if @holding is some(:sponge(_)) { prey.put_down() }
   (@gesture, @reaching) = (:idle, none)
   bench.keep()
 }
@@ -104,7 +107,7 @@ pub fn finish() {
 // Ends a drag in the tank as if it had never begun.
 pub fn cancel() {
   if @gesture is not (:gripping(_) | :tugging) { return }
-  if @holding is some(:sponge(taken_from)) { prey.move_to(taken_from) }
+  if @holding is some(:sponge(home)) { prey.move_to(home) }
   bench.abandon()
   finish()
 }

@@ -36,10 +36,13 @@ pub fn take_on(chosen: Dare) {
 
 pub fn forget_outcome() { @outcome = none }
 
-pub fn move_to(wanted: Point) {
+// A bite may have left the sponge within the margin, and a drag `from` there can stay that near.
+pub fn move_to(wanted: Point, from: Point = Point { x: margin, y: margin }) {
   @outcome = none
   @home = Point {
-    x: wanted.x.clamp(margin, tank_width - margin),
-    y: wanted.y.clamp(margin, tank_height - margin),
+    x: wanted.x.clamp(min(margin, from.x), max(tank_width - margin, from.x)),
+    y: wanted.y.clamp(min(margin, from.y), max(tank_height - margin, from.y)),
   }
 }
+
+pub fn put_down() { move_to(@home) }

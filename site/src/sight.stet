@@ -6,6 +6,7 @@ import ./design
 import ./exhibit
 import ./geometry { Point, distance }
 import ./pose { tank_width }
+import ./prey
 
 pub fn locate(event: PointerEvent) -> Point {
   Point { x: event.x, y: event.y } * (tank_width / event.width)
@@ -30,11 +31,14 @@ fn hit_on(shape: Element, pointer: Point) -> Hit? {
 }
 
 // The style sheet moves the sponge as it drifts, so only the browser knows where it has got to.
-fn sponge_place() -> Point {
+pub fn sponge_place() -> Point {
   tank = page.rect("#tank") else panic("there's no tank")
   box = page.rect(".sponge .target") else panic("there's no sponge")
   middle = Point { x: box.x + box.width / 2.0 - tank.x, y: box.y + box.height / 2.0 - tank.y }
-  middle * (tank_width / tank.width)
+  place = middle * (tank_width / tank.width)
+
+  // The measurement isn't exact, and the least move of the sponge would call a dare off.
+  if distance(place, prey.home) < 0.5 { prey.home } else { place }
 }
 
 pub fn focus(target: Target) {

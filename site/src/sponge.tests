@@ -154,6 +154,7 @@ test "wherever a bite has put the sponge, it keeps to a pointer that grabs it, u
   grab(tab, 905.0, 430.0)
   move_to(tab, home.x, home.y)
   tab.pointer_up()
+  left_at = sponge_of(tab)
   tab.click("Snap")
   wait(each(1700ms, 2s))
   lying = seen_at(tab)
@@ -166,5 +167,25 @@ test "wherever a bite has put the sponge, it keeps to a pointer that grabs it, u
   move_to(tab, press.x - 3.0, press.y + 60.0)
   expect distance(seen_at(tab), lying + Point { x: -3.0, y: 60.0 }) < 0.5
   tab.press("escape")
-  expect sponge_of(tab) == home
+  expect sponge_of(tab) == left_at
+}
+
+test "a sponge that's only pressed is still where its dare put it" {
+  tab = open_tab("/")
+  grab(tab, 910.0, 425.0)
+  tab.pointer_up()
+  expect tab.count(css("li [aria-pressed=true]")) == 1
+}
+
+test "a sponge that's picked up by the glass drifts clear of it when it's let go" {
+  tab = open_tab("/?jaws={recipe.write(species.design_of(:harpoon))}")
+  grab(tab, 905.0, 430.0)
+  move_to(tab, 1075.0, 370.0)
+  tab.pointer_up()
+  tab.click("Snap")
+  wait(2s)
+  grab(tab, 1185.0, 380.0)
+  expect sponge_of(tab).x > 1180.0
+  tab.pointer_up()
+  expect sponge_of(tab).x == 1160.0
 }
