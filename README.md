@@ -55,6 +55,9 @@ The proofs are about the model behind the picture. That the page draws that mode
 **The sponge is picked up from where it’s drawn,** even in the mouth or while it drifts home. Where it’s let go becomes its home, at least 40 mm from the glass. Escape sends it back to its old one.
 - Only tested: grabbing it in the mouth and where it’s been knocked. The tests’ browser skips the drift, so a grab in the middle of that was only tried by hand.
 
+**Scrolling never changes the jaws.** A finger on a slider changes nothing until it goes sideways or lifts. So a swipe that scrolls leaves every slider, the marks, Undo and Redo as they were. If the browser takes over a drag that has begun, the drag is taken back.
+- Only tested, with Chromium’s emulated touch: swipes up, down and aslant from all twelve sliders, a tap, and a sideways drag.
+
 **Tuning a band is never refused, and never changes a bar, a pivot or the stroke.**
 - Proved: all of that, and that no pin is anywhere else at any notch. Setting a band’s length or strength takes just the values in its slider’s range and step, and leaves the other three.
 - Only tested: that those ranges are the right ones, and that the resting pose, the snap, the trail’s dots, the figures and the dares follow the bands.
@@ -111,6 +114,6 @@ The facts under “The real shark” are unchecked.
 | The rest of the model | bands, snap, motion, teeth, bite, dares, species, recipe |
 | State and input | bench (the design), exhibit (the moving or gliding jaws), prey, sight, hand, commands, sharing |
 | The picture | tank, water, skin, skeleton, pins, ring, trail, sponge, svg |
-| Around it | app, caption, controls, figures, lengths, panel, dare_list, gallery, about |
+| Around it | app, caption, controls, figures, range, lengths, panel, dare_list, gallery, about |
 
 Of Stet’s parts, it uses the look, icons, tabs, toasts, shortcuts and extra/undo. It leaves out tooltips, since a pin’s name has to appear at once and travel with it under a finger, and extra/zoomable, whose dragging and arrow keys would compete with the pins’.

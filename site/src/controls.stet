@@ -4,6 +4,7 @@ import ./bench
 import ./commands
 import ./exhibit
 import ./motion { Pace }
+import ./range { Range }
 
 fn choose_pace(pace: Pace) {
   bench.forget_rescue()
@@ -22,12 +23,15 @@ pub view Controls(edit skin_percent: Int) {
     </div>
     <label>
       "Skin"
-      <input
-        type="range"
+      <Range
         min="0"
         max="100"
-        value={edit @skin_percent}
-        on.input={bench.forget_rescue()}
+        setting={@skin_percent}
+        on.slide={
+          bench.forget_rescue()
+          @skin_percent = value
+        }
+        on.cancel={@skin_percent = value}
       />
     </label>
     <div class="row end">

@@ -127,6 +127,12 @@ pub fn leave_slider(slider: Slider) {
   if @gesture == :sliding(slider) { finish() }
 }
 
+pub fn cancel_slider(slider: Slider) {
+  if @gesture != :sliding(slider) { return }
+  bench.abandon()
+  finish()
+}
+
 pub fn tug(notches: Int) {
   if @grip is not none { return }
   take_hold(:tugging)

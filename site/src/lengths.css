@@ -14,7 +14,7 @@ label {
   border-radius: 8px;
 }
 
-input { grid-column: auto; width: 100%; min-width: 0 }
+label :global(input) { grid-column: auto; width: 100%; min-width: 0 }
 .length, .tuning { color: var(--faint); font-variant-numeric: tabular-nums; text-align: end }
 .pointed { background: #ffffff12 }
 .refused { background: #4a0f0f; box-shadow: inset 0 0 0 1px var(--refused) }

@@ -3,6 +3,7 @@ import ./bench
 import ./design { Band, Bar, Knob, Slider }
 import ./exhibit
 import ./hand
+import ./range { Range }
 
 // The slider that's in use. It's lit up with its bar or band, as is one that has just cured the
 // bite.
@@ -61,19 +62,16 @@ view Row(
     on.pointerleave={@pointed = none}
   >
     <span>{slider.label()}</span>
-    // A browser may send no change event once a refused length has been set back.
-    <input
-      type="range"
+    <Range
       aria-label={slider.label()}
       min={least}
       max={most}
       step={step}
-      value={setting}
+      setting={setting}
       on.keydown={if moves_a_slider(event.key) { exhibit.end_glide() }}
-      on.input={hand.slide(slider, value)}
-      on.change={hand.leave_slider(slider)}
-      on.pointerup={hand.leave_slider(slider)}
-      on.pointercancel={hand.leave_slider(slider)}
+      on.slide={hand.slide(slider, value)}
+      on.leave={hand.leave_slider(slider)}
+      on.cancel={hand.cancel_slider(slider)}
       on.focus={@pointed = slider}
       on.blur={@pointed = none}
     />

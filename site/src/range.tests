@@ -20,7 +20,7 @@ test "a swipe that scrolls from Lower jaw's track changes nothing, though a tap 
   tab.finger_up()
   expect scrolled(tab) > before + 100.0
   expect tab.value(lower_jaw) == "265" and drawn_design(tab) == goblin and marked_bars(tab) == []
-  expect tab.is_disabled("Undo")
+  expect tab.is_disabled("Undo") and reading.lit(tab) == []
   tab.click("Redo")
   expect drawn_design(tab) == with_bar(:upper_jaw, 140)
 
@@ -34,11 +34,12 @@ test "a swipe that scrolls from Lower jaw's track changes nothing, though a tap 
 test "no swipe that scrolls from any slider changes anything on the page, even for a moment" {
   set_time_limit(240s)
 
-  // The page offers Redo, marks a bar, or shows a cure. A slanting swipe both scrolls and slides.
+  // The page offers Redo, marks a bar, or shows a cure. The last swipe is only just steep
+  // enough to scroll.
   (last_step, way) = each(
     ("Undo", Point { y: -60.0 }),
     ("Refusal", Point { x: 15.0, y: 60.0 }),
-    ("Make it shut", Point { x: -40.0, y: -40.0 }),
+    ("Make it shut", Point { x: -38.0, y: -40.0 }),
   )
 
   tab = open_phone()
@@ -56,7 +57,7 @@ test "no swipe that scrolls from any slider changes anything on the page, even f
   labels = design.Bar.all.map(bar => bar.label) + design.Knob.all.map(knob => knob.label)
   for label in labels + ["Skin"] {
     slider = role(:field, label)
-    tab.hover(slider)
+    tab.scroll_by(css("#tank"), 0.0, tab.bounding_box(slider).y - 380.0)
     x = tab.bounding_box(slider).width * 0.7
     tab.finger_down(slider, x, 12.0)
     expect tab.texts(css(".caption, .length, .tuning")).all(text => before.contains(text))
@@ -66,4 +67,33 @@ test "no swipe that scrolls from any slider changes anything on the page, even f
     expect scrolled(tab) != top
     expect tab.screen() == before
   }
+}
+
+test "a sideways drag shows as it goes and is one step, unless the browser takes the touch over" {
+  tab = open_phone()
+  (lower_jaw, skin) = (role(:field, "Lower jaw"), role(:field, "Skin"))
+  is_lifted = each(true, false)
+  for (slider, usual) in [(lower_jaw, "265"), (skin, "45")] {
+    tab.finger_down(slider, 30.0, 12.0)
+    tab.finger_move(slider, 60.0, 16.0)
+    dragged = tab.value(slider)
+    expect dragged != usual
+    if slider == lower_jaw { expect "{drawn_design(tab).bars[6]}" == dragged }
+    if is_lifted { tab.finger_up() } else { tab.cancel_touch() }
+    expect tab.value(slider) == if is_lifted { dragged } else { usual }
+  }
+
+  expect tab.is_enabled("Undo") == is_lifted
+  tab.press("ctrl+z")
+  expect drawn_design(tab) == goblin and tab.is_disabled("Undo")
+}
+
+test "the keys move a slider again after a finger has scrolled from it" {
+  tab = open_phone()
+  lower_jaw = role(:field, "Lower jaw")
+  tab.finger_down(lower_jaw, 50.0, 12.0)
+  tab.finger_move(lower_jaw, 50.0, -50.0)
+  tab.finger_up()
+  tab.press_in(lower_jaw, "right")
+  expect drawn_design(tab) == with_bar(:lower_jaw, 266)
 }
