@@ -44,9 +44,16 @@ test "a link that's copied straight after an edit opens the same jaws for a frie
   expect drawn_lengths(friend)[1] == 210.0
 }
 
-test "a link to jaws that can't be assembled is refused like any other edit" {
-  tab = open_tab("/?jaws={recipe.write(with_bar(:cheek, 60))}")
-  expect drawn_lengths(tab) == goblin_lengths and marked_bars(tab) == [:cheek]
+const wont_fit = "That link’s jaws won’t fit together, so here is the goblin shark."
+const usual_caption = "Pull the green ring to bite. Drag any pivot or joint to rebuild the jaws."
+
+test "a link to jaws that can't be assembled says so, and doesn't blame the goblin shark" {
+  tab = open_tab(
+    "/?jaws=560-190-725-160-428-460-830-200-220-370-400-195-155-130-217-127-265-22-9-313-2300-200-80"
+  )
+  expect drawn_lengths(tab) == goblin_lengths and marked_bars(tab) == []
+  expect tab.is_visible(wont_fit) and reading.caption(tab) == usual_caption
+  expect tab.is_disabled("Undo") and tab.address() == "/?jaws={recipe.write(design.goblin)}"
 }
 
 test "a damaged link says so" {
