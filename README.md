@@ -14,7 +14,7 @@ A museum exhibit in a web page: a see-through goblin shark whose jaws are a slin
 - **Rescue.** Under “Shuts never” is the reason, and a button, Make it shut. The slider that it changes lights up, with its bar or band, until your next action. Pointing, scrolling and the Tab key don’t count. When the button goes, the focus stays on its figure.
 - **Go further.** There are six dares, and three invented species to start from. The address holds your design, so a reload keeps it and Copy link shares it. After twenty or so rapid edits, as under a held key, the address can be up to 0.4 s behind. A reload clears the dares and the history.
 - **Glide.** The jaws glide into a species that you choose, in half a second at any playback speed, with their skin, their trail and the sliders. The figures, the address and Copy link give the species from the first moment. An edit, a grab in the tank, Snap, a dare, Undo, Redo or another species ends the glide, and then acts as if it had finished. The ring’s arrow keys count as a grab, and the sponge’s don’t. Choosing the same species again leaves its glide running. There’s no glide if your device asks for reduced motion, and nothing else glides.
-- **Links.** A link has 23 numbers, with the bands’ four last, and one of 19 opens with the usual bands. A value that its slider can’t give makes a link damaged. A damaged or refused link is replaced by the goblin shark’s.
+- **Links.** A link has 23 numbers, with the bands’ four last, and one of 19 opens with the usual bands. A value that its slider can’t give makes a link damaged. A link that’s damaged, or whose jaws won’t fit together, is replaced by the goblin shark’s, with a notice that says which, and no bar marked.
 - **Keys.** S snaps. Ctrl+Z undoes and Ctrl+Shift+Z redoes (⌘ on a Mac). Escape cancels a drag in the tank, and so does leaving the window or an interrupted touch. Tab to a pivot, a joint or the sponge, and the arrow keys move it. They pull the ring too, and Enter or Space lets it go.
 
 ## The rules

@@ -1,7 +1,7 @@
 // The state of the design: what's built, what was built before, and what has just been refused or
 // cured.
-import ./design { Design }
 import ./edits { Edit }
+import ./linkage { Linkage }
 import ./pose { Refusal }
 import ./rescue { Cure }
 import ./snap
@@ -25,10 +25,7 @@ pub fn attempt(change: Edit) {
   @shop.attempt(change) catch problem { @refusal = problem }
 }
 
-pub fn start_from(plan: Design) {
-  attempt(:load(plan))
-  @shop = Workshop(@shop.shown)
-}
+pub fn start_from(first: Linkage) { @shop = Workshop(first) }
 
 pub fn keep() { @shop.keep() }
 

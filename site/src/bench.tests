@@ -1,7 +1,7 @@
 // Plays long random visits on the page, beside a plain list of the designs that it should show.
 import random
 import test_tabs { BrowserTab, open_tab, role, wait }
-import ./design { Bar, Knob, Pin, Pivot, goblin }
+import ./design { Bar, Design, Knob, Pin, Pivot, goblin }
 import ./geometry { Point, distance }
 import ./linkage { Linkage, assemble }
 import ./reading { drawn_design, flaws, marked_bars, place_of }

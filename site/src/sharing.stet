@@ -5,6 +5,7 @@ import router
 import widgets/toasts
 import ./bench
 import ./design
+import ./linkage
 import ./recipe
 
 // Browsers limit how often the address may change, and a held key makes many edits. So each change
@@ -36,7 +37,12 @@ fn open_recipe(text: Str) {
     return
   }
 
-  bench.start_from(plan)
+  jaws = linkage.assemble(plan) catch _ {
+    toasts.show("That link’s jaws won’t fit together, so here is the goblin shark.", kind: :warning)
+    return
+  }
+
+  bench.start_from(jaws)
 }
 
 fn write_address() {
