@@ -21,7 +21,7 @@ A museum exhibit in a web page: a see-through goblin shark whose jaws are a slin
 
 A design is the 23 numbers that give the pivots, the bars’ lengths, the jaws’ bends and the bands. It’s accepted if it can be assembled. The swing arm turns in quarter degrees, called notches, and its whole travel is the stroke. The jaws are only ever drawn at a notch, in a pose that’s worked out afresh from the design. A pin is a pivot, a peg or a joint.
 
-The proofs are about the model behind the picture. That the page draws that model, and turns each drag, slider and button into the right edit, is only tested. REVIEWS.md lists the known bugs there.
+The proofs are about the model behind the picture. That the page draws that model, and turns each drag, slider and button into the right edit, is only tested.
 
 **Bars keep their lengths.**
 - Proved: in every pose of every accepted design, each pivot is in its place, each bar is within a thousandth of a millimeter of its length, and each jaw keeps its bend. That includes rounding.
@@ -49,8 +49,8 @@ The proofs are about the model behind the picture. That the page draws that mode
 - Only tested: that a dragged pivot follows the pointer.
 
 **A joint never runs from the pointer that holds it.** Wherever the jaws rest, the swing arm stays at its notch while a joint is held. A knuckle or a heel stays within 2 mm of the pointer. The hinge and the teeth get as near as they can, and no move leaves them farther from it than if they’d stayed put. A joint that can’t follow stays where it last could, with a bar marked, and the caption says why. That happens if the teeth would cross before the swing arm got to that notch, if a knuckle or a heel would need a bar under 40 mm or over 420 mm, or if its bars are so nearly in line that no whole lengths get it there. An arrow key is a drag of 5 mm, after which the jaws ease to rest. “The pointer” allows for where on the joint it took hold.
-- Checked on every move, and proved never to be skipped: the notch is still in the stroke, and a knuckle or a heel is within 2 mm. It’s proved too that a move which passes, and can be assembled without a flip, is accepted.
-- Only tested: that the lengths which are tried are the best ones, the reason that’s given, and that the hinge and the teeth never move away. The tests hold each species at both ends of its stroke, and in between.
+- Checked on every move: that the notch is still in the stroke, and that a knuckle or a heel is within 2 mm. It’s proved that a move is accepted just when it passes that check, and can be assembled without a flip.
+- Only tested: that no other lengths would have got it there, the reason that’s given, that the hinge and the teeth never move away, and that the page keeps the jaws at that notch. The tests hold each species at both ends of its stroke, and in between.
 
 **The sponge is picked up from where it’s drawn,** even in the mouth or while it drifts home. Where it’s let go becomes its home, at least 40 mm from the glass. Escape sends it back to its old one.
 - Only tested: grabbing it in the mouth and where it’s been knocked. The tests’ browser skips the drift, so a grab in the middle of that was only tried by hand.
@@ -99,6 +99,15 @@ The proofs are about the model behind the picture. That the page draws that mode
 No proof says that the model never crashes. That’s only tested, and so are the bands’ pull, the speeds, the trail, the links, that every dare can be won, and that no pull of an unchanged species wins any but the first.
 
 To test the page, three random visits compare it with a plain list of designs. After each step they read back the pivots, the lengths, the bends, the bands’ sliders, the side that each joint is on, the marked bar, and whether Undo, Redo and Make it shut are offered. Other tests use every shortcut and every control in the middle of a drag.
+
+## Limits
+
+- **A glide from an invention can jump.** Parts that had to wait catch up in one frame, and the teeth have been seen to move 319 mm. A glide between two species never does.
+- **A pin that’s grabbed in mid-glide jumps to its place in the species,** since a grab ends the glide. It then moves with the pointer, at that distance from it.
+- **A reload keeps only the design on show.** An invention that you’ve left for a species is only in the history, and is lost with it. A reload straight after a long run of key presses can lose the last few.
+- **Make it shut can take over a second on a slow device.** The longest search took 1.8 s with the processor slowed four times.
+- **The page needs WebAssembly.** Where that’s turned off, it stays blank, with no message.
+- **The keyboard’s focus can be out of sight.** In a narrow window, a slider can take it while it’s behind the tank. With Skin at 100, a focused pin’s ring and name all but vanish, though the pins can still be moved.
 
 ## What the model leaves out
 

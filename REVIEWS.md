@@ -1,5 +1,7 @@
 # Reviews
 
+Bugs 1 to 5 below have been fixed, and so has the scroll that changed a slider. README.md gives the other questions under “Limits”.
+
 ## 2027-01-08, of 2888ebe
 
 Three bugs, all in taking hold of things in the tank. None loses work that Undo can't bring back. Places are in the tank's millimeters.
