@@ -15,7 +15,16 @@ const back_stop_heading = 142.0
 
 // `stretched` and `cramped` are about two bars that share a joint, whose other ends are too far
 // apart or too close together. The last three are why a dragged joint can't get to the pointer.
-pub type Fault = stretched | cramped | mirrored | hits_glass | crosses_jaws | folds_back | too_short | too_long | in_line
+pub type Fault =
+  | stretched
+  | cramped
+  | mirrored
+  | hits_glass
+  | crosses_jaws
+  | folds_back
+  | too_short
+  | too_long
+  | in_line
 
 // Why a design can't be assembled, and at which notch it first goes wrong.
 pub data Refusal { bar: Bar, fault: Fault, notch: Notch }
