@@ -1,18 +1,13 @@
 // What a press in the tank takes.
 import random
 import test_tabs { BrowserTab, css, open_tab }
+import ./acting { carry, grab, move_to, open_phone, set_up, swipe }
 import ./design { Bar }
 import ./geometry { Point, distance, polar }
-import ./reading { carry, drawn_design, open_phone, place_of, set_up, sponge_of }
+import ./reading { drawn_design, place_of, sponge_of }
 import ./recipe
 import ./samples { with_bands, with_pivot }
 import ./species { design_of }
-
-fn swipe(tab: BrowserTab, from: Point, to: Point) {
-  tab.finger_down(css("#tank"), from.x, from.y)
-  tab.finger_move(css("#tank"), to.x, to.y)
-  tab.finger_up()
-}
 
 test "a finger or a mouse on the sponge takes it, and not the Harpoon's teeth beside it"
     with test_tabs {
@@ -22,8 +17,8 @@ test "a finger or a mouse on the sponge takes it, and not the Harpoon's teeth be
   if is_phone {
     swipe(tab, Point { x: 905.0, y: 430.0 }, Point { x: 951.0, y: 430.0 })
   } else {
-    reading.grab(tab, 905.0, 430.0)
-    reading.move_to(tab, 951.0, 430.0)
+    grab(tab, 905.0, 430.0)
+    move_to(tab, 951.0, 430.0)
     tab.pointer_up()
   }
 
@@ -127,7 +122,7 @@ test "in any crowd, a press takes what it's on, or else the nearest pin or spong
     if is_phone {
       tab.finger_down(css("#tank"), press.x, press.y)
     } else {
-      reading.grab(tab, press.x, press.y)
+      grab(tab, press.x, press.y)
     }
 
     expect held(tab) == wanted
@@ -142,7 +137,7 @@ test "in any crowd, a press takes what it's on, or else the nearest pin or spong
 test "the name that shows, and the arrow keys afterward, go with what a press takes"
     with test_tabs {
   tab = open_tab("/?jaws={recipe.write(with_pivot(:return_peg, 745, 160))}")
-  reading.move_to(tab, 725.0, 160.0)
+  move_to(tab, 725.0, 160.0)
   expect reading.attribute_of(tab, ".hovered", "aria-label") == "Snout pivot"
   if each(true, false) {
     tab.pointer_down()
@@ -160,6 +155,6 @@ test "the name that shows, and the arrow keys afterward, go with what a press ta
 
 test "of two pins in the same place, a press takes the one on top" with test_tabs {
   tab = open_tab("/?jaws={recipe.write(with_pivot(:return_peg, 725, 160))}")
-  reading.grab(tab, 730.0, 155.0)
+  grab(tab, 730.0, 155.0)
   expect held(tab) == "Return peg"
 }

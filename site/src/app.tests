@@ -1,7 +1,8 @@
-import test_tabs { becomes_true, css, open_tab, role, wait }
+import test_tabs { becomes_true, css, open_tab, wait }
+import ./acting { set_slider }
 import ./design
 import ./geometry { Point }
-import ./reading { drawn_design, drawn_lengths, ends_of, flaws, goblin_lengths }
+import ./reading { drawn_design, drawn_lengths, ends_of, flaws, goblin_lengths, slider }
 import ./recipe
 import ./samples { with_bands, with_pivot }
 
@@ -30,7 +31,7 @@ test "each band runs from its peg to the hinge, and the sling goes slack in a bi
 test "solid skin hides the works" {
   tab = open_tab("/")
   expect tab.attribute(css(".works"), "opacity") == "1"
-  tab.type("Skin", "100")
+  set_slider(tab, "Skin", 100)
   expect tab.attribute(css(".skin"), "opacity") == "1"
   expect (tab.attribute(css(".works"), "opacity")?.to_float() else 1.0) < 0.1
 }
@@ -39,7 +40,7 @@ test "on a phone the page fits, and the tank stays in sight while a slider is us
   tab = open_tab("/")
   tab.resize(360, 640)
   expect not tab.overflows_horizontally(css("html"))
-  tab.click(role(:field, "Lower jaw"))
+  tab.click(slider("Lower jaw"))
   expect tab.bounding_box(css("#tank")).y == 0.0
 }
 
@@ -50,7 +51,7 @@ test "after any fiddling, the drawing has no flaw, and Redo takes back an Undo" 
   for round in 0..12 {
     // The random steps seldom edit the design, so each round begins with a move and a refusal.
     tab.press_in(design.pins[round % 10].label(), "left")
-    tab.type(role(:field, "Lower jaw"), "420")
+    set_slider(tab, "Lower jaw", 420)
     expect reading.marked_bars(tab) == [:lower_jaw]
 
     tab.run_random_steps(8)

@@ -1,6 +1,7 @@
 // Plays long random visits on the page, beside a plain list of the designs that it should show.
 import random
-import test_tabs { BrowserTab, open_tab, role, wait }
+import test_tabs { BrowserTab, open_tab, wait }
+import ./acting { grab, move_to, set_slider }
 import ./design { Bar, Design, Knob, Pin, Pivot, goblin }
 import ./geometry { Point, distance }
 import ./linkage { Linkage, assemble }
@@ -70,12 +71,12 @@ fn take_step(tab: BrowserTab, edit model: Model, step: Step) {
     :slide(bar, more) => {
       length = (shark.design.bars[Int(bar)] + more).clamp(40, 420)
       if length == shark.design.bars[Int(bar)] { return }
-      tab.type(role(:field, bar.label), "{length}")
+      set_slider(tab, bar.label, length)
       model.make(:resize(bar, length))
     }
     :tune(knob, value) => {
       if value == shark.design.bands.get(knob) { return }
-      tab.type(role(:field, knob.label), "{value}")
+      set_slider(tab, knob.label, value)
       bands = shark.design.bands.turned(knob, value) else panic("the slider can't give that")
       model.marked = []
       model.keep(Design { ..shark.design, bands })
@@ -123,10 +124,10 @@ fn drag(tab: BrowserTab, edit model: Model, pivot: Pivot, shifts: [Point], endin
   from = place_of(tab, pivot.label)
   if design.pins.count(pin => distance(place_of(tab, pin.label()), from) < 1.0) > 1 { return }
 
-  reading.grab(tab, from.x, from.y)
+  grab(tab, from.x, from.y)
   var last_fit = model.jaws().design
   for shift in shifts {
-    reading.move_to(tab, from.x + shift.x, from.y + shift.y)
+    move_to(tab, from.x + shift.x, from.y + shift.y)
     last_fit = model.attempt(:move(:pivot(pivot), from + shift, 0)) else last_fit
   }
 

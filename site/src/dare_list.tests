@@ -1,4 +1,5 @@
-import test_tabs { BrowserTab, css, open_tab, role, wait }
+import test_tabs { BrowserTab, css, open_tab, wait }
+import ./acting { set_slider }
 import ./reading { caption }
 
 with test_tabs
@@ -16,8 +17,8 @@ test "a dare moves the sponge, and is ticked once changed jaws catch it" {
   snap_and_wait(tab)
   expect caption(tab).starts_with("Missed by") and done(tab) == []
 
-  tab.type(role(:field, "Upper jaw"), "200")
-  tab.type(role(:field, "Lower jaw"), "335")
+  set_slider(tab, "Upper jaw", 200)
+  set_slider(tab, "Lower jaw", 335)
   snap_and_wait(tab)
   expect caption(tab) == "Caught it! That’s 1 of the 6 dares. Pick another."
   expect done(tab) == ["Just out of reach"]
@@ -44,7 +45,7 @@ test "moving the sponge calls the dare off, even while the jaws are in flight" {
 test "a stronger sling wins the dare for speed" {
   tab = open_tab("/")
   tab.click(css("strong", text: "Catch it at 4 m/s"))
-  tab.type(role(:field, "Sling strength"), "4600")
+  set_slider(tab, "Sling strength", 4600)
   snap_and_wait(tab)
   expect done(tab) == ["First bite", "Catch it at 4 m/s"]
 }

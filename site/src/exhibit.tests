@@ -1,8 +1,9 @@
 // The glide into a species, as the page shows it.
-import test_tabs { BrowserTab, css, open_tab, role, wait }
+import test_tabs { BrowserTab, css, open_tab, wait }
+import ./acting { grab, move_to, set_slider }
 import ./design { goblin }
 import ./geometry { Point }
-import ./reading { drawn_design, figures, flaws, place_of }
+import ./reading { drawn_design, figures, flaws, place_of, slider }
 import ./recipe
 import ./samples { high_ear, with_bands, with_bar }
 import ./species { design_of }
@@ -16,7 +17,7 @@ fn open_gallery(plan: design.Design = goblin) -> BrowserTab {
 }
 
 fn swing_arm(tab: BrowserTab) -> Int {
-  tab.value(role(:field, "Swing arm")).to_int() else panic("that isn't a number")
+  tab.value(slider("Swing arm")).to_int() else panic("that isn't a number")
 }
 
 fn chosen(tab: BrowserTab) -> List<Text> { tab.texts(css(".gallery [aria-pressed=true] strong")) }
@@ -80,19 +81,19 @@ test "a slider that's moved in a glide edits the species" {
   tab = open_gallery()
   tab.click("Harpoon")
   wait(250ms)
-  tab.type(role(:field, "Lower jaw"), "270")
+  set_slider(tab, "Lower jaw", 270)
   expect drawn_design(tab) == with_bar(:lower_jaw, 270, of: design_of(:harpoon))
   tab.press("enter")
   expect tab.address().ends_with("-269-261-137-129-286-233-270-10-0-313-2300-200-80")
   expect figures(tab)[3] == "252 ms"
   tab.click("Undo")
-  expect drawn_design(tab) == design_of(:harpoon) and tab.value(role(:field, "Lower jaw")) == "255"
+  expect drawn_design(tab) == design_of(:harpoon) and tab.value(slider("Lower jaw")) == "255"
 }
 
 test "from a tuned shark only the bands glide, and it shuts from the first moment" {
   tab = open_gallery()
-  tab.type(role(:field, "Sling length"), "380")
-  tab.type(role(:field, "Sling strength"), "4600")
+  set_slider(tab, "Sling length", 380)
+  set_slider(tab, "Sling strength", 4600)
   expect tab.is_visible("Make it shut")
   tab.click("Goblin shark")
   expect figures(tab)[3] == "216 ms" and not tab.is_visible("Make it shut")
@@ -208,15 +209,15 @@ type Interruption = key(target: Text, keys: Text) | refused_edit | dare | drag(t
 fn interrupt(tab: BrowserTab, how: Interruption) {
   match how {
     :key(target, keys) => tab.press_in(target, keys)
-    :refused_edit => tab.type(role(:field, "Cheek bar"), "40")
+    :refused_edit => set_slider(tab, "Cheek bar", 40)
     :dare => {
       tab.click("Dares")
       tab.click(css("li:last-child button"))
     }
     :drag(target) => {
       from = if target == "Sponge" { Point { x: 905.0, y: 430.0 } } else { place_of(tab, target) }
-      reading.grab(tab, from.x.round(), from.y.round())
-      reading.move_to(tab, from.x.round() - 10.0, from.y.round())
+      grab(tab, from.x.round(), from.y.round())
+      move_to(tab, from.x.round() - 10.0, from.y.round())
     }
   }
 }
@@ -248,8 +249,8 @@ test "a key or a control that ends a glide acts just as it would after the glide
     :key("Ear pivot", "down"),
     :key("Lower teeth", "up"),
     :key("Ring", "left"),
-    :key(role(:field, "Swing arm"), "right"),
-    :key(role(:field, "Lower jaw"), "pagedown"),
+    :key(slider("Swing arm"), "right"),
+    :key(slider("Lower jaw"), "pagedown"),
     :refused_edit,
     :dare,
   )
@@ -270,7 +271,7 @@ test "nothing else ends a glide" {
     ("Strange jaws", "right"),
     ("Sponge", "left"),
     ("Snap", "escape"),
-    (role(:field, "Swing arm"), "tab"),
+    (slider("Swing arm"), "tab"),
   )
 
   tab = open_gallery()

@@ -1,9 +1,10 @@
 // The expected figures come from a separate calculation, which stepped the equation of motion
 // through time instead of balancing energy. Its times, 216.6 and 230.6 ms, are 0.15 ms longer than
 // those taken a notch at a time, which is just enough to round the other way.
-import test_tabs { BrowserTab, css, open_tab, role, wait }
+import test_tabs { BrowserTab, css, open_tab, wait }
+import ./acting { carry, move_to, set_slider }
 import ./design
-import ./reading { caption, drawn_design, figures, lit, marked_bars, points_of }
+import ./reading { caption, drawn_design, figures, lit, marked_bars, points_of, slider }
 import ./recipe
 import ./samples { with_bands, with_bar }
 
@@ -14,7 +15,7 @@ test "the figures follow the design, and say how it differs from the goblin shar
   expect tab.texts(css(".amount")) == ["269 mm", "3.1 m/s", "68°", "216 ms"]
   expect tab.count(css(".gain")) == 0
 
-  tab.type(role(:field, "Swing arm"), "185")
+  set_slider(tab, "Swing arm", 185)
   expect tab.texts(css(".amount")) == ["293 mm", "3.3 m/s", "80°", "230 ms"]
   expect tab.texts(css(".gain"))
     == ["+24 vs. goblin", "+0.2 vs. goblin", "+12 vs. goblin", "+14 vs. goblin"]
@@ -22,7 +23,7 @@ test "the figures follow the design, and say how it differs from the goblin shar
 
 test "the chart draws both snaps to one scale" {
   tab = open_tab("/")
-  tab.type(role(:field, "Swing arm"), "185")
+  set_slider(tab, "Swing arm", 185)
   (mine, usual) = (points_of(tab, ".speed"), points_of(tab, ".usual"))
   expect mine.last()?.x == 240.0 and mine.min_by(point => point.y)?.y == 0.0
   expect (usual.last()?.x else 0.0).is_near(240.0 * 216.6 / 230.6, 0.2)
@@ -52,20 +53,18 @@ test "jaws that never shut are given the first reason that applies" {
 test "teeth that can't meet come before a sling that doesn't pull" {
   tab = open_tab("/")
   expect tab.count(css(".reason")) == 0
-  tab.type(role(:field, "Cheek bar"), "210")
-  tab.type(role(:field, "Sling length"), "450")
+  set_slider(tab, "Cheek bar", 210)
+  set_slider(tab, "Sling length", 450)
   expect figures(tab)[0] == "0 mm" and tab.texts(css(".reason")) == ["The teeth can't meet"]
 }
-
-fn set(tab: BrowserTab, label: Str, value: Int) { tab.type(role(:field, label), "{value}") }
 
 test "Make it shut is there only while the jaws never shut, and is one step to undo" {
   from = each(380, 450)
   tab = open_tab("/")
-  set(tab, "Sling strength", 4600)
+  set_slider(tab, "Sling strength", 4600)
   expect not tab.is_visible("Make it shut")
   tab.click("Undo")
-  set(tab, "Sling length", from)
+  set_slider(tab, "Sling length", from)
   expect tab.is_visible("Make it shut")
 
   tab.click("Make it shut")
@@ -84,8 +83,8 @@ test "Make it shut is there only while the jaws never shut, and is one step to u
 
 test "a bar that's cured lights up, even under solid skin" {
   tab = open_tab("/")
-  set(tab, "Skin", 100)
-  set(tab, "Cheek bar", 220)
+  set_slider(tab, "Skin", 100)
+  set_slider(tab, "Cheek bar", 220)
   tab.click("Make it shut")
   expect drawn_design(tab) == with_bar(:strut, 208, of: with_bar(:cheek, 220))
   expect figures(tab) == ["343 mm", "3.1 m/s", "62°", "251 ms"]
@@ -95,9 +94,9 @@ test "a bar that's cured lights up, even under solid skin" {
 
 test "a snap that was cut short is cured just in time, and then catches the sponge" {
   tab = open_tab("/")
-  set(tab, "Sling strength", 500)
-  set(tab, "Return strength", 0)
-  set(tab, "Sling length", 410)
+  set_slider(tab, "Sling strength", 500)
+  set_slider(tab, "Return strength", 0)
+  set_slider(tab, "Sling length", 410)
   tab.click("Real time")
   tab.click("Make it shut")
   expect drawn_design(tab) == with_bands(400, 500, 200, 0) and figures(tab)[3] == "1950 ms"
@@ -110,11 +109,11 @@ test "a snap that was cut short is cured just in time, and then catches the spon
 test "with no cure, nothing changes, no bar is marked, and Redo is kept" {
   stuck = with_bands(450, 2300, 200, 80, of: with_bar(:cheek, 210))
   tab = open_tab("/")
-  set(tab, "Cheek bar", 210)
-  set(tab, "Sling length", 450)
-  set(tab, "Return length", 210)
+  set_slider(tab, "Cheek bar", 210)
+  set_slider(tab, "Sling length", 450)
+  set_slider(tab, "Return length", 210)
   tab.click("Undo")
-  set(tab, "Hanger", 40)
+  set_slider(tab, "Hanger", 40)
   expect marked_bars(tab) == [:hanger]
 
   tab.click("Make it shut")
@@ -127,22 +126,22 @@ test "with no cure, nothing changes, no bar is marked, and Redo is kept" {
 
 test "when the button goes, the focus stays on its figure, and Tab goes on from there" {
   tab = open_tab("/")
-  set(tab, "Sling length", 380)
+  set_slider(tab, "Sling length", 380)
   tab.focus("Undo")
   tab.press("tab")
   expect tab.is_focused("Make it shut")
   tab.press(each("enter", "space", "ctrl+z"))
   expect not tab.is_visible("Make it shut") and tab.is_focused(css(".shutting"))
   tab.press("tab")
-  expect tab.is_focused(role(:field, "Swing arm"))
+  expect tab.is_focused(slider("Swing arm"))
 }
 
 test "Make it shut ends a drag where it is, and cures that design in a step of its own" {
   tab = open_tab("/")
-  reading.carry(tab, "Sling peg", -80.0, 0.0)
+  carry(tab, "Sling peg", -80.0, 0.0)
   dragged = drawn_design(tab)
   tab.tap("Make it shut")
-  reading.move_to(tab, 700.0, 200.0)
+  move_to(tab, 700.0, 200.0)
   tab.pointer_up()
   expect drawn_design(tab).pivots == dragged.pivots and figures(tab)[3] != "never"
   tab.click("Undo")
@@ -155,7 +154,7 @@ test "the reason and its button fit the page, and their coming moves no slider" 
   tab = open_tab("/")
   tab.resize(each(320, 441, 700, 1100, 1440), 900)
   before = tab.bounding_box(css(".figures")).height
-  set(tab, "Sling length", 450)
+  set_slider(tab, "Sling length", 450)
   expect tab.bounding_box(css(".figures")).height == before
   expect not tab.overflows_horizontally(css("html"))
     and not tab.overflows_horizontally(css(".shutting"))

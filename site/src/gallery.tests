@@ -1,5 +1,6 @@
-import test_tabs { css, open_tab, role, wait }
-import ./reading { drawn_lengths, figures, goblin_lengths, place_of }
+import test_tabs { css, open_tab, wait }
+import ./acting { set_slider }
+import ./reading { drawn_lengths, figures, goblin_lengths, place_of, slider }
 import ./snap
 
 test "every ready-made design shuts on a full pull" {
@@ -28,7 +29,7 @@ test "a tuned shark is no species, and choosing one sets the usual bands" with t
   tab = open_tab("/")
   tab.click("Strange jaws")
   expect tab.texts(css(".gallery [aria-pressed=true] strong")) == ["Goblin shark"]
-  tab.type(role(:field, "Return strength"), "1000")
+  set_slider(tab, "Return strength", 1000)
   expect figures(tab) == ["163 mm", "2.4 m/s", "68°", "never"]
   expect tab.count(css(".gallery [aria-pressed=true]")) == 0
 
@@ -36,5 +37,5 @@ test "a tuned shark is no species, and choosing one sets the usual bands" with t
   wait(600ms)
   expect tab.texts(css(".tuning")) == ["313 mm", "2300 N/m", "200 mm", "80 N/m"]
   tab.click("Undo")
-  expect tab.value(role(:field, "Return strength")) == "1000"
+  expect tab.value(slider("Return strength")) == "1000"
 }

@@ -1,7 +1,8 @@
 // Tries the gestures against each other, and against everything else that the page offers.
 import test_tabs { BoundingBox, BrowserTab, css, open_tab, wait }
+import ./acting { carry, move_to }
 import ./commands
-import ./reading { attribute_of, carry, move_to, place_of }
+import ./reading { attribute_of, place_of }
 import ./recipe
 import ./samples
 

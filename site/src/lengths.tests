@@ -1,11 +1,10 @@
-import test_tabs { BrowserTab, css, open_tab, role, wait }
+import test_tabs { BrowserTab, css, open_tab, wait }
+import ./acting { set_slider }
 import ./geometry
-import ./reading { drawn_design, drawn_lengths, figures, goblin_lengths, lit, marked_bars }
+import ./reading { drawn_design, drawn_lengths, figures, goblin_lengths, lit, marked_bars, slider }
 import ./samples { with_bands }
 
 with test_tabs
-
-fn slider(bar: Bar) -> Text { role(:field, bar.label) }
 
 test "a slider changes its own bar and no other, and Undo changes it back" {
   bar = each(Bar.all)
@@ -13,7 +12,7 @@ test "a slider changes its own bar and no other, and Undo changes it back" {
   wanted[Int(bar)] += 6.0
 
   tab = open_tab("/")
-  tab.type(slider(bar), wanted[Int(bar)].to_fixed(0))
+  set_slider(tab, bar.label, wanted[Int(bar)].to_int_clamped())
   expect drawn_lengths(tab) == wanted
   expect tab.texts(css(".length")) == wanted.map(length => "{length} mm")
   expect tab.attribute(css(".bar.lit"), "data-bar") == bar.name
@@ -24,27 +23,27 @@ test "a slider changes its own bar and no other, and Undo changes it back" {
 test "a length that can't be assembled is refused, and its slider springs back" {
   tab = open_tab("/")
   for _ in 0..2 {
-    tab.type(slider(:cheek), "60")
-    expect tab.value(slider(:cheek)) == "155" and drawn_lengths(tab) == goblin_lengths
+    set_slider(tab, "Cheek bar", 60)
+    expect tab.value(slider("Cheek bar")) == "155" and drawn_lengths(tab) == goblin_lengths
     expect marked_bars(tab) == [:cheek] and tab.has_text(css("label.refused"), "Cheek bar")
     expect tab.is_disabled("Undo")
   }
 
-  tab.type(slider(:cheek), "165")
+  set_slider(tab, "Cheek bar", 165)
   expect marked_bars(tab) == []
 }
 
 test "a drag along a slider is one step, even if it ends on a length that's refused" {
   tab = open_tab("/")
-  tab.point_at(slider(:lower_jaw), 80.0, 8.0)
+  tab.point_at(slider("Lower jaw"), 80.0, 8.0)
   tab.pointer_down()
-  for x in [60.0, 70.0, 100.0, 180.0] { tab.point_at(slider(:lower_jaw), x, 8.0) }
+  for x in [60.0, 70.0, 100.0, 180.0] { tab.point_at(slider("Lower jaw"), x, 8.0) }
   tab.pointer_up()
   after_drag = drawn_lengths(tab)
   expect marked_bars(tab) == [:lower_jaw] and after_drag[6] > 280.0
-  expect tab.value(slider(:lower_jaw)) == "{after_drag[6]}"
+  expect tab.value(slider("Lower jaw")) == "{after_drag[6]}"
 
-  tab.type(slider(:cheek), "160")
+  set_slider(tab, "Cheek bar", 160)
   tab.click("Undo")
   expect drawn_lengths(tab) == after_drag
   tab.click("Undo")
@@ -53,11 +52,11 @@ test "a drag along a slider is one step, even if it ends on a length that's refu
 
 test "two fingers on two sliders each change their own bar, and neither change is lost" {
   tab = open_tab("/")
-  tab.finger_down(slider(:lower_jaw), 80.0, 8.0)
-  tab.finger_move(slider(:lower_jaw), 60.0, 8.0)
+  tab.finger_down(slider("Lower jaw"), 80.0, 8.0)
+  tab.finger_move(slider("Lower jaw"), 60.0, 8.0)
   after_one = drawn_lengths(tab)
-  tab.finger_down(slider(:upper_jaw), 60.0, 8.0, finger: 2)
-  tab.finger_move(slider(:upper_jaw), 30.0, 8.0, finger: 2)
+  tab.finger_down(slider("Upper jaw"), 60.0, 8.0, finger: 2)
+  tab.finger_move(slider("Upper jaw"), 30.0, 8.0, finger: 2)
   tab.finger_up(finger: 2)
   tab.finger_up()
   after_both = drawn_lengths(tab)
@@ -77,9 +76,7 @@ test "the bands' sliders follow the bars', with their ranges, steps and usual va
     == ["Lower jaw", "Sling length", "Sling strength", "Return length", "Return strength"]
   expect tab.texts(css(".tuning")) == ["313 mm", "2300 N/m", "200 mm", "80 N/m"]
   scales = Knob.all.map(knob => {
-    ["min", "max", "step"]
-      .map(name => tab.attribute(role(:field, knob.label), name) else "")
-      .join(" ")
+    ["min", "max", "step"].map(name => tab.attribute(slider(knob.label), name) else "").join(" ")
   })
 
   expect scales == ["100 500 1", "500 6000 100", "100 500 1", "0 1000 20"]
@@ -87,18 +84,18 @@ test "the bands' sliders follow the bars', with their ranges, steps and usual va
 
 test "a band's slider goes to either end, lights up its band, and changes nothing else" {
   (label, band, value, wanted) = each(
-    ("Sling length", "sling", "100", with_bands(100, 2300, 200, 80)),
-    ("Sling length", "sling", "500", with_bands(500, 2300, 200, 80)),
-    ("Sling strength", "sling", "500", with_bands(313, 500, 200, 80)),
-    ("Sling strength", "sling", "6000", with_bands(313, 6000, 200, 80)),
-    ("Return length", "recoil", "100", with_bands(313, 2300, 100, 80)),
-    ("Return length", "recoil", "500", with_bands(313, 2300, 500, 80)),
-    ("Return strength", "recoil", "0", with_bands(313, 2300, 200, 0)),
-    ("Return strength", "recoil", "1000", with_bands(313, 2300, 200, 1000)),
+    ("Sling length", "sling", 100, with_bands(100, 2300, 200, 80)),
+    ("Sling length", "sling", 500, with_bands(500, 2300, 200, 80)),
+    ("Sling strength", "sling", 500, with_bands(313, 500, 200, 80)),
+    ("Sling strength", "sling", 6000, with_bands(313, 6000, 200, 80)),
+    ("Return length", "recoil", 100, with_bands(313, 2300, 100, 80)),
+    ("Return length", "recoil", 500, with_bands(313, 2300, 500, 80)),
+    ("Return strength", "recoil", 0, with_bands(313, 2300, 200, 0)),
+    ("Return strength", "recoil", 1000, with_bands(313, 2300, 200, 1000)),
   )
 
   tab = open_tab("/")
-  tab.type(role(:field, label), value)
+  set_slider(tab, label, value)
   expect drawn_design(tab) == wanted and marked_bars(tab) == [] and lit(tab) == [label, band]
   tab.click("Undo")
   expect drawn_design(tab) == design.goblin and tab.is_disabled("Undo")
@@ -108,7 +105,7 @@ test "a band's slider goes to either end, lights up its band, and changes nothin
 
 test "a drag to a sling of 4600 N/m is one step, and goes into the link" {
   tab = open_tab("/")
-  strength = role(:field, "Sling strength")
+  strength = slider("Sling strength")
   tab.point_at(strength, 50.0, 8.0)
   tab.pointer_down()
   for x in [70.0, 130.0, 102.0] { tab.point_at(strength, x, 8.0) }
@@ -130,7 +127,7 @@ test "a drag to a sling of 4600 N/m is one step, and goes into the link" {
 
 test "two fingers on one band's two sliders lose neither change" {
   tab = open_tab("/")
-  (length, strength) = (role(:field, "Sling length"), role(:field, "Sling strength"))
+  (length, strength) = (slider("Sling length"), slider("Sling strength"))
   tab.finger_down(length, 75.0, 8.0)
   tab.finger_move(length, 50.0, 8.0)
   after_one = drawn_design(tab)
@@ -146,8 +143,8 @@ test "two fingers on one band's two sliders lose neither change" {
 
 test "the jaws rest where the tuned sling goes slack" {
   tab = open_tab("/")
-  tab.type(role(:field, "Return strength"), "0")
-  tab.type(role(:field, "Sling length"), "250")
+  set_slider(tab, "Return strength", 0)
+  set_slider(tab, "Sling length", 250)
   wait(2s)
 
   // A notch moves the hinge by 0.76 mm.
@@ -164,7 +161,7 @@ test "at 1440×900 all eleven sliders show without scrolling" {
 
 test "the caption about a sling that isn't pulling gives both ways to mend it" {
   tab = open_tab("/")
-  tab.type(role(:field, "Sling length"), "450")
+  set_slider(tab, "Sling length", 450)
   expect reading.caption(tab)
     == "The sling isn’t pulling the jaws forward. Shorten it, or drag its green peg toward the snout."
 }

@@ -1,8 +1,7 @@
-import test_tabs { css, open_tab, role, wait }
+import test_tabs { css, open_tab, wait }
+import ./acting { carry, grab, move_to, set_up }
 import ./geometry { distance }
-import ./reading {
-  caption, carry, drawn_lengths, ends_of, goblin_lengths, marked_bars, move_to, place_of,
-}
+import ./reading { caption, drawn_lengths, ends_of, goblin_lengths, marked_bars, place_of, slider }
 
 with test_tabs
 
@@ -92,8 +91,8 @@ test "a pivot stays where it was dragged when a second finger moves a slider" {
   tab = open_tab("/")
   tab.finger_down(css("#tank"), 830.0, 200.0)
   tab.finger_move(css("#tank"), 900.0, 200.0)
-  tab.finger_down(role(:field, "Lower jaw"), 80.0, 8.0, finger: 2)
-  tab.finger_move(role(:field, "Lower jaw"), 60.0, 8.0, finger: 2)
+  tab.finger_down(slider("Lower jaw"), 80.0, 8.0, finger: 2)
+  tab.finger_move(slider("Lower jaw"), 60.0, 8.0, finger: 2)
   tab.finger_up(finger: 2)
   tab.finger_up()
   expect place_of(tab, "Sling peg").x == 900.0 and drawn_lengths(tab)[6] < 265.0
@@ -104,8 +103,8 @@ test "a pivot stays where it was dragged when a second finger moves a slider" {
 
 test "a dragged pivot stays under its finger when another finger leaves a slider" {
   tab = open_tab("/")
-  tab.finger_down(role(:field, "Lower jaw"), 80.0, 8.0, finger: 2)
-  tab.finger_move(role(:field, "Lower jaw"), 60.0, 8.0, finger: 2)
+  tab.finger_down(slider("Lower jaw"), 80.0, 8.0, finger: 2)
+  tab.finger_move(slider("Lower jaw"), 60.0, 8.0, finger: 2)
   tab.finger_down(css("#tank"), 830.0, 200.0)
   tab.finger_move(css("#tank"), 900.0, 200.0)
   tab.finger_up(finger: 2)
@@ -119,8 +118,8 @@ test "a dragged pivot stays under its finger when another finger leaves a slider
 
 test "the hinge of jaws that rest shut doesn't run from the pointer" {
   tab = open_tab("/")
-  reading.set_up(tab, "Harpoon", sling_length: 150)
-  reading.grab(tab, 834.0, 329.0)
+  set_up(tab, "Harpoon", sling_length: 150)
+  grab(tab, 834.0, 329.0)
   move_to(tab, 834.0, 249.0)
   expect distance(place_of(tab, "Jaw hinge"), Point { x: 834.0, y: 249.0 }) <= 81.0
 }
@@ -132,8 +131,8 @@ test "a heel or a knuckle that rests at the end of the stroke keeps to the point
   )
 
   tab = open_tab("/")
-  reading.set_up(tab, species, sling_length: sling_length)
-  reading.grab(tab, from.x, from.y)
+  set_up(tab, species, sling_length: sling_length)
+  grab(tab, from.x, from.y)
   for step in 1..=10 {
     pointer = geometry.between(from, to, F64(step) / 10.0)
     move_to(tab, pointer.x, pointer.y)
@@ -145,7 +144,7 @@ test "a heel or a knuckle that rests at the end of the stroke keeps to the point
 
 test "an arrow key that would cross shut jaws leaves the heel where it is, and says why" {
   tab = open_tab("/")
-  reading.set_up(tab, "Uppercut", sling_length: 200)
+  set_up(tab, "Uppercut", sling_length: 200)
   before = place_of(tab, "Heel")
   tab.press_in("Heel", "down")
   expect place_of(tab, "Heel") == before

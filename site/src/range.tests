@@ -1,8 +1,9 @@
 // What a finger does on a slider.
-import test_tabs { BrowserTab, css, role, wait }
+import test_tabs { BrowserTab, css, wait }
+import ./acting { open_phone, set_slider }
 import ./design { goblin }
 import ./geometry { Point }
-import ./reading { drawn_design, marked_bars, open_phone }
+import ./reading { drawn_design, marked_bars, slider }
 import ./samples { with_bar }
 
 with test_tabs
@@ -11,8 +12,8 @@ fn scrolled(tab: BrowserTab) -> F64 { -tab.bounding_box(css("html")).y }
 
 test "a swipe that scrolls from Lower jaw's track changes nothing, though a tap there does" {
   tab = open_phone()
-  lower_jaw = role(:field, "Lower jaw")
-  tab.type(role(:field, "Upper jaw"), "140")
+  lower_jaw = slider("Lower jaw")
+  set_slider(tab, "Upper jaw", 140)
   tab.click("Undo")
   tab.finger_down(lower_jaw, 50.0, 12.0)
   before = scrolled(tab)
@@ -44,25 +45,21 @@ test "no swipe that scrolls from any slider changes anything on the page, even f
 
   tab = open_phone()
   tab.set_frame_rate(4)
-  tab.type(role(:field, "Sling length"), "380")
-  if last_step == "Refusal" {
-    tab.type(role(:field, "Cheek bar"), "40")
-  } else {
-    tab.click(last_step)
-  }
+  set_slider(tab, "Sling length", 380)
+  if last_step == "Refusal" { set_slider(tab, "Cheek bar", 40) } else { tab.click(last_step) }
 
   wait(2s)
   before = tab.screen()
 
   labels = design.Bar.all.map(bar => bar.label) + design.Knob.all.map(knob => knob.label)
   for label in labels + ["Skin"] {
-    slider = role(:field, label)
-    tab.scroll_by(css("#tank"), 0.0, tab.bounding_box(slider).y - 380.0)
-    x = tab.bounding_box(slider).width * 0.7
-    tab.finger_down(slider, x, 12.0)
+    track = slider(label)
+    tab.scroll_by(css("#tank"), 0.0, tab.bounding_box(track).y - 380.0)
+    x = tab.bounding_box(track).width * 0.7
+    tab.finger_down(track, x, 12.0)
     expect tab.texts(css(".caption, .length, .tuning")).all(text => before.contains(text))
     top = scrolled(tab)
-    tab.finger_move(slider, x + way.x, 12.0 + way.y)
+    tab.finger_move(track, x + way.x, 12.0 + way.y)
     tab.finger_up()
     expect scrolled(tab) != top
     expect tab.screen() == before
@@ -71,16 +68,16 @@ test "no swipe that scrolls from any slider changes anything on the page, even f
 
 test "a sideways drag shows as it goes and is one step, unless the browser takes the touch over" {
   tab = open_phone()
-  (lower_jaw, skin) = (role(:field, "Lower jaw"), role(:field, "Skin"))
+  (lower_jaw, skin) = (slider("Lower jaw"), slider("Skin"))
   is_lifted = each(true, false)
-  for (slider, usual) in [(lower_jaw, "265"), (skin, "45")] {
-    tab.finger_down(slider, 30.0, 12.0)
-    tab.finger_move(slider, 60.0, 16.0)
-    dragged = tab.value(slider)
+  for (track, usual) in [(lower_jaw, "265"), (skin, "45")] {
+    tab.finger_down(track, 30.0, 12.0)
+    tab.finger_move(track, 60.0, 16.0)
+    dragged = tab.value(track)
     expect dragged != usual
-    if slider == lower_jaw { expect "{drawn_design(tab).bars[6]}" == dragged }
+    if track == lower_jaw { expect "{drawn_design(tab).bars[6]}" == dragged }
     if is_lifted { tab.finger_up() } else { tab.cancel_touch() }
-    expect tab.value(slider) == if is_lifted { dragged } else { usual }
+    expect tab.value(track) == if is_lifted { dragged } else { usual }
   }
 
   expect tab.is_enabled("Undo") == is_lifted
@@ -90,7 +87,7 @@ test "a sideways drag shows as it goes and is one step, unless the browser takes
 
 test "the keys move a slider again after a finger has scrolled from it" {
   tab = open_phone()
-  lower_jaw = role(:field, "Lower jaw")
+  lower_jaw = slider("Lower jaw")
   tab.finger_down(lower_jaw, 50.0, 12.0)
   tab.finger_move(lower_jaw, 50.0, -50.0)
   tab.finger_up()

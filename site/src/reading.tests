@@ -1,5 +1,5 @@
-// Helps the page tests to read the drawing back, and to take hold of things in it.
-import test_tabs { BrowserTab, css, open_blank_tab, role, wait }
+// Helps the page tests to read the page back. Nothing here changes it.
+import test_tabs { BrowserTab, css, role }
 import ./design { Bar, Design, Knob, Pivot, Spot }
 import ./geometry { Point, distance }
 
@@ -37,25 +37,9 @@ pub fn opening(tab: BrowserTab) -> F64 {
   distance(ends_of(tab, :upper_jaw)[1], ends_of(tab, :lower_jaw)[1])
 }
 
-pub fn move_to(tab: BrowserTab, x: F64, y: F64) { tab.point_at(css("#tank"), x, y) }
-
-pub fn grab(tab: BrowserTab, x: F64, y: F64) {
-  move_to(tab, x, y)
-  tab.pointer_down()
-}
-
-pub fn grab_ring(tab: BrowserTab) { grab(tab, 445.0, 622.0) }
-
 pub fn place_of(tab: BrowserTab, label: Str) -> Point {
   transform = attribute_of(tab, "[aria-label='{label}']", "transform")
   read_point(transform.replace("translate(", "").replace(")", ""))
-}
-
-// Picks up a pin and moves it, without letting go.
-pub fn carry(tab: BrowserTab, label: Str, dx: F64, dy: F64) {
-  from = place_of(tab, label)
-  grab(tab, from.x, from.y)
-  move_to(tab, from.x + dx, from.y + dy)
 }
 
 pub fn sponge_of(tab: BrowserTab) -> Point {
@@ -63,22 +47,8 @@ pub fn sponge_of(tab: BrowserTab) -> Point {
   read_point(style.cut(';').0.replace("px", "").replace(" ", ","))
 }
 
-pub fn open_phone(address: Str = "/") -> BrowserTab {
-  tab = open_blank_tab()
-  tab.add_touch_screen()
-  tab.resize(390, 800)
-  tab.visit(address)
-  tab
-}
-
-// Chooses a species, gives it a sling of this length, and lets its jaws settle.
-pub fn set_up(tab: BrowserTab, species: Str, sling_length: Int = 313) {
-  tab.set_frame_rate(10)
-  tab.click("Strange jaws")
-  tab.click(species)
-  tab.type(role(:field, "Sling length"), "{sling_length}")
-  wait(2s)
-}
+// The target by which a step or a question finds the slider with this label.
+pub fn slider(label: Str) -> Text { role(:field, label) }
 
 pub fn caption(tab: BrowserTab) -> Text { tab.texts(css(".caption")).join("") }
 
@@ -120,7 +90,7 @@ pub fn drawn_design(tab: BrowserTab) -> Design {
   plan.upper_bend = whole(angle(spans[Int(Bar.cheek)], spans[Int(Bar.upper_jaw)]))
   plan.lower_bend = whole(angle(spans[Int(Bar.lever)] * -1.0, spans[Int(Bar.lower_jaw)]))
   for knob in Knob.all {
-    value = tab.value(role(:field, knob.label)).to_int() else panic("that isn't a number")
+    value = tab.value(slider(knob.label)).to_int() else panic("that isn't a number")
     plan.bands = plan.bands.turned(knob, value) else panic("a slider is off its scale")
   }
 

@@ -1,6 +1,7 @@
 import test_tabs { css, open_tab, wait }
+import ./acting { grab, grab_ring, move_to }
 import ./geometry { Point }
-import ./reading { drawn_lengths, goblin_lengths, grab_ring, hinge_of, move_to, opening }
+import ./reading { drawn_lengths, goblin_lengths, hinge_of, opening }
 
 with test_tabs
 
@@ -65,7 +66,7 @@ test "a second finger can't move or release jaws that the first is holding" {
 
 test "the jaws can also be drawn back by one of their bars" {
   tab = open_tab("/")
-  reading.grab(tab, 559.0, 270.0)
+  grab(tab, 559.0, 270.0)
   move_to(tab, 300.0, 270.0)
   expect hinge_of(tab) == drawn_back and tab.is_disabled("Undo")
   tab.pointer_up()

@@ -1,4 +1,5 @@
-import test_tabs { BrowserTab, open_tab, role, wait }
+import test_tabs { BrowserTab, open_tab, wait }
+import ./acting { set_slider }
 import ./linkage
 import ./reading { drawn_lengths, figures, goblin_lengths, marked_bars, place_of }
 import ./samples { with_bar }
@@ -7,7 +8,7 @@ with test_tabs
 
 test "a design survives a reload, with nothing to undo" {
   tab = open_tab("/")
-  tab.type(role(:field, "Hanger"), "210")
+  set_slider(tab, "Hanger", 210)
   wait(1s)
   tab.reload()
   expect drawn_lengths(tab)[1] == 210.0 and tab.is_disabled("Undo")
@@ -26,7 +27,7 @@ test "a reload straight after a run of key presses keeps them all" {
 
 test "an edit that was undone doesn't come back with a reload" {
   tab = open_tab("/")
-  tab.type(role(:field, "Hanger"), "210")
+  set_slider(tab, "Hanger", 210)
   wait(1s)
   tab.click("Undo")
   wait(1s)
@@ -36,7 +37,7 @@ test "an edit that was undone doesn't come back with a reload" {
 
 test "a link that's copied straight after an edit opens the same jaws for a friend" {
   tab = open_tab("/")
-  tab.type(role(:field, "Hanger"), "210")
+  set_slider(tab, "Hanger", 210)
   tab.click("Copy link")
   expect tab.is_visible("Copied a link to these jaws.")
   link = tab.copied() else panic("nothing was copied")
@@ -89,10 +90,8 @@ test "a link may have the bands or leave them out, but not have only some, or od
   if is_damaged { expect tab.address() == "/?jaws={bones}-313-2300-200-80" }
 }
 
-// Each of these gives a design that hasn't been seen before.
-fn slide_to(tab: BrowserTab, step: Int) { tab.type(role(:field, "Lower jaw"), "{100 + step}") }
-
-// Which of those steps the address holds.
+// The next two tests make the lower jaw 100 mm plus the number of each step, so that every design
+// is new. This is the step that the address holds.
 fn step_in_address(tab: BrowserTab) -> Int {
   plan = recipe.parse(tab.address().cut('=').1 else "") else return 0
   plan.bars[Int(design.Bar.lower_jaw)] - 100
@@ -103,7 +102,7 @@ test "the address holds each edit at once, in a short burst or at a steady pace"
   tab = open_tab("/")
   tab.set_frame_rate(4)
   for step in 1..=count {
-    slide_to(tab, step)
+    set_slider(tab, "Lower jaw", 100 + step)
     tab.press("enter")
     expect step_in_address(tab) == step
     wait(pause)
@@ -117,7 +116,7 @@ test "under a held key the address is at most half a second behind, and doesn't 
   tab.set_frame_rate(4)
   var seen = Set<Int>()
   for step in 1..=240 {
-    slide_to(tab, step)
+    set_slider(tab, "Lower jaw", 100 + step)
     tab.press("enter")
     wait(125ms)
     seen.add(step_in_address(tab))

@@ -1,4 +1,5 @@
-import test_tabs { BrowserTab, css, open_tab, role, wait }
+import test_tabs { BrowserTab, css, open_tab, wait }
+import ./acting { set_slider }
 import ./design { Design, Knob, Tuning }
 import ./geometry { distance, distance_to_segment, polar }
 import ./linkage
@@ -112,7 +113,7 @@ test "a band is drawn thicker for each step of its strength" {
   tab = open_tab("/")
   var thinner = 0.0
   for strength in knob.least..=knob.most by knob.step {
-    tab.type(role(:field, knob.label), "{strength}")
+    set_slider(tab, knob.label, strength)
     drawn = half_width(tab, "[data-band={knob.band.name}]")
     expect drawn > thinner
     thinner = drawn

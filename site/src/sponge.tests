@@ -1,6 +1,7 @@
-import test_tabs { BrowserTab, becomes_true, css, open_tab, role, wait }
+import test_tabs { BrowserTab, becomes_true, css, open_tab, wait }
+import ./acting { grab, grab_ring, move_to, set_slider }
 import ./geometry { distance }
-import ./reading { caption, grab, grab_ring, move_to, sponge_of }
+import ./reading { caption, sponge_of }
 import ./recipe
 import ./samples
 import ./species
@@ -96,8 +97,8 @@ test "a sponge that the teeth rake through after a short pull is no miss" {
 
 test "the upper teeth knock away a sponge that a short lower jaw doesn't reach" {
   tab = open_tab("/")
-  for (length, verdict) in [("200", "Knocked away!"), ("265", "Caught it!")] {
-    tab.type(role(:field, "Lower jaw"), length)
+  for (length, verdict) in [(200, "Knocked away!"), (265, "Caught it!")] {
+    set_slider(tab, "Lower jaw", length)
     tab.click("Snap")
     wait(3s)
     expect caption(tab).starts_with(verdict)

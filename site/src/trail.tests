@@ -1,4 +1,5 @@
-import test_tabs { css, open_tab, role, wait }
+import test_tabs { css, open_tab, wait }
+import ./acting { set_slider }
 import ./reading { ends_of, points_of }
 import ./design
 import ./linkage
@@ -10,7 +11,7 @@ with test_tabs
 
 test "the trail runs from where the teeth start to where they bite" {
   tab = open_tab("/")
-  tab.type(role(:field, "Swing arm"), "185")
+  set_slider(tab, "Swing arm", 185)
   (upper, lower) = (points_of(tab, ".path.upper_tip"), points_of(tab, ".path.lower_tip"))
   expect upper.last() == Point { x: 982.45, y: 345.66 }
   expect lower.has(Point { x: 614.14, y: 632.87 })
@@ -75,6 +76,6 @@ test "however slow a snap is, a strobe catches the pose at each flash, and no ot
 
 test "the dots follow the tuned bands, so a snap of 149 ms has 15" {
   tab = open_tab("/")
-  tab.type(role(:field, "Sling strength"), "4600")
+  set_slider(tab, "Sling strength", 4600)
   expect tab.count(css(".flash.upper_tip")) == 15
 }

@@ -1,0 +1,45 @@
+// Helps the page tests to open the page and act on it. Places are in the tank's millimeters.
+import test_tabs { BrowserTab, css, open_blank_tab, wait }
+import ./geometry { Point }
+import ./reading { place_of, slider }
+
+pub fn open_phone(address: Str = "/") -> BrowserTab {
+  tab = open_blank_tab()
+  tab.add_touch_screen()
+  tab.resize(390, 800)
+  tab.visit(address)
+  tab
+}
+
+// Chooses a species, gives it a sling of this length, and lets its jaws settle.
+pub fn set_up(tab: BrowserTab, species: Str, sling_length: Int = 313) {
+  tab.set_frame_rate(10)
+  tab.click("Strange jaws")
+  tab.click(species)
+  set_slider(tab, "Sling length", sling_length)
+  wait(2s)
+}
+
+pub fn set_slider(tab: BrowserTab, label: Str, value: Int) { tab.type(slider(label), "{value}") }
+
+pub fn move_to(tab: BrowserTab, x: F64, y: F64) { tab.point_at(css("#tank"), x, y) }
+
+pub fn grab(tab: BrowserTab, x: F64, y: F64) {
+  move_to(tab, x, y)
+  tab.pointer_down()
+}
+
+pub fn grab_ring(tab: BrowserTab) { grab(tab, 445.0, 622.0) }
+
+// Picks up a pin and moves it, without letting go.
+pub fn carry(tab: BrowserTab, label: Str, dx: F64, dy: F64) {
+  from = place_of(tab, label)
+  grab(tab, from.x, from.y)
+  move_to(tab, from.x + dx, from.y + dy)
+}
+
+pub fn swipe(tab: BrowserTab, from: Point, to: Point) {
+  tab.finger_down(css("#tank"), from.x, from.y)
+  tab.finger_move(css("#tank"), to.x, to.y)
+  tab.finger_up()
+}
