@@ -1,13 +1,38 @@
 // Helps the page tests to open the page and act on it. Places are in the tank's millimeters.
 import test_tabs { BrowserTab, css, open_blank_tab, wait }
+import ./design { Design }
 import ./geometry { Point }
-import ./reading { place_of, slider }
+import ./reading { drawn_design, place_of, slider }
+import ./recipe
+import ./samples
 
-pub fn open_phone(address: Str = "/") -> BrowserTab {
+pub fn link_to(plan: Design) -> Text { "/?jaws={recipe.write(plan)}" }
+
+pub data WrongDesign { wanted: Design, drawn: Design }
+
+// The page answers a bad link with the goblin shark, which a test would then try without knowing.
+// So this fails unless the design that's drawn is the one that was asked for.
+pub fn visit_design(tab: BrowserTab, wanted: Design) {
+  tab.visit(link_to(wanted))
+  drawn = drawn_design(tab)
+  if drawn != wanted { fail WrongDesign { wanted, drawn } }
+}
+
+pub fn open_design(plan: Design) -> BrowserTab {
+  tab = open_blank_tab()
+  visit_design(tab, plan)
+  tab
+}
+
+test "a test that opens a design which won't fit is stopped" with test_tabs {
+  expect open_design(samples.with_bar(:swing_arm, 400)) fails WrongDesign { .. }
+}
+
+pub fn open_phone() -> BrowserTab {
   tab = open_blank_tab()
   tab.add_touch_screen()
   tab.resize(390, 800)
-  tab.visit(address)
+  tab.visit("/")
   tab
 }
 

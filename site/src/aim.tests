@@ -1,11 +1,10 @@
 // What a press in the tank takes.
 import random
 import test_tabs { BrowserTab, css, open_tab }
-import ./acting { carry, grab, move_to, open_phone, set_up, swipe }
+import ./acting { carry, grab, move_to, open_design, open_phone, set_up, swipe, visit_design }
 import ./design { Bar }
 import ./geometry { Point, distance, polar }
 import ./reading { drawn_design, place_of, sponge_of }
-import ./recipe
 import ./samples { with_bands, with_pivot }
 import ./species { design_of }
 
@@ -79,14 +78,14 @@ fn held(tab: BrowserTab) -> Text {
 fn crowd_round(tab: BrowserTab, label: Str, edit dice: random.Rng) -> Point {
   // These bands are always slack, so the pegs don't change where the jaws rest.
   var plan = with_bands(500, 500, 500, 0)
-  tab.visit("/?jaws={recipe.write(plan)}")
+  visit_design(tab, plan)
   middle = place_of(tab, label)
   for peg in [design.Pivot.sling_peg, :return_peg] {
     place = middle + polar(360.0 * dice.float(), 5.0 + 35.0 * dice.float())
     plan = with_pivot(peg, place.x.to_int_clamped(), place.y.to_int_clamped(), of: plan)
   }
 
-  tab.visit("/?jaws={recipe.write(plan)}")
+  visit_design(tab, plan)
   tab.set_frame_rate(4)
   place = middle + polar(360.0 * dice.float(), 20.0 + 30.0 * dice.float())
   swipe(tab, Point { x: 905.0, y: 430.0 }, place)
@@ -136,7 +135,7 @@ test "in any crowd, a press takes what it's on, or else the nearest pin or spong
 
 test "the name that shows, and the arrow keys afterward, go with what a press takes"
     with test_tabs {
-  tab = open_tab("/?jaws={recipe.write(with_pivot(:return_peg, 745, 160))}")
+  tab = open_design(with_pivot(:return_peg, 745, 160))
   move_to(tab, 725.0, 160.0)
   expect reading.attribute_of(tab, ".hovered", "aria-label") == "Snout pivot"
   if each(true, false) {
@@ -154,7 +153,7 @@ test "the name that shows, and the arrow keys afterward, go with what a press ta
 }
 
 test "of two pins in the same place, a press takes the one on top" with test_tabs {
-  tab = open_tab("/?jaws={recipe.write(with_pivot(:return_peg, 725, 160))}")
+  tab = open_design(with_pivot(:return_peg, 725, 160))
   grab(tab, 730.0, 155.0)
   expect held(tab) == "Return peg"
 }

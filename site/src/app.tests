@@ -1,9 +1,8 @@
 import test_tabs { becomes_true, css, open_tab, wait }
-import ./acting { set_slider }
+import ./acting { open_design, set_slider }
 import ./design
 import ./geometry { Point }
 import ./reading { drawn_design, drawn_lengths, ends_of, flaws, goblin_lengths, slider }
-import ./recipe
 import ./samples { with_bands, with_pivot }
 
 with test_tabs
@@ -70,7 +69,7 @@ test "after any fiddling, the drawing has no flaw, and Redo takes back an Undo" 
 test "after a snap that's cut short, the jaws ease to rest, whether that's back or forward" {
   creeper = with_bands(500, 500, 100, 20, of: with_pivot(:return_peg, 580, 190))
   (plan, rests_forward) = each((with_bands(410, 500, 200, 0), false), (creeper, true))
-  tab = open_tab("/?jaws={recipe.write(plan)}")
+  tab = open_design(plan)
   tab.set_frame_rate(10)
   at_rest = reading.hinge_of(tab)
   tab.click("Real time")

@@ -1,9 +1,9 @@
 import random
 import test_tabs { BrowserTab, open_tab }
+import ./acting { open_design }
 import ./design { Design }
 import ./linkage { assemble }
 import ./reading { attribute_of, read_point }
-import ./recipe
 import ./samples { with_bar }
 import ./species
 
@@ -152,7 +152,7 @@ test "only a sponge that no drawn tooth or jaw touches is missed, and by the gap
     with test_tabs {
   set_time_limit(240s)
   jaws = assemble(each(biters))
-  tab = open_tab("/?jaws={recipe.write(jaws.design)}")
+  tab = open_design(jaws.design)
   drawing = read_drawing(tab)
   var dice = random.new(1)
   for _ in 0..500 {

@@ -1,17 +1,16 @@
 // The glide into a species, as the page shows it.
 import test_tabs { BrowserTab, css, open_tab, wait }
-import ./acting { grab, move_to, set_slider }
+import ./acting { grab, link_to, move_to, open_design, set_slider }
 import ./design { goblin }
 import ./geometry { Point }
 import ./reading { drawn_design, figures, flaws, place_of, slider }
-import ./recipe
 import ./samples { high_ear, with_bands, with_bar }
 import ./species { design_of }
 
 with test_tabs
 
 fn open_gallery(plan: design.Design = goblin) -> BrowserTab {
-  tab = open_tab("/?jaws={recipe.write(plan)}")
+  tab = open_design(plan)
   tab.click("Strange jaws")
   tab
 }
@@ -27,7 +26,7 @@ test "the Harpoon is chosen at once, and its jaws take half a second at any play
   tab.click(each("Real time", "Slow", "Very slow"))
   tab.click("Harpoon")
   expect figures(tab) == ["409 mm", "3.6 m/s", "59°", "247 ms"] and chosen(tab) == ["Harpoon"]
-  expect tab.address() == "/?jaws={recipe.write(design_of(:harpoon))}"
+  expect tab.address() == link_to(design_of(:harpoon))
   expect drawn_design(tab) == goblin
 
   wait(250ms)

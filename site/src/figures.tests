@@ -2,7 +2,7 @@
 // through time instead of balancing energy. Its times, 216.6 and 230.6 ms, are 0.15 ms longer than
 // those taken a notch at a time, which is just enough to round the other way.
 import test_tabs { BrowserTab, css, open_tab, wait }
-import ./acting { carry, move_to, set_slider }
+import ./acting { carry, move_to, open_design, set_slider }
 import ./design
 import ./reading { caption, drawn_design, figures, lit, marked_bars, points_of, slider }
 import ./recipe
@@ -46,7 +46,7 @@ test "jaws that never shut are given the first reason that applies" {
     (with_bands(313, 2300, 200, 1000), "163 mm, 2.4 m/s, 68°, never", "The sling runs out"),
   )
 
-  tab = open_tab("/?jaws={recipe.write(plan)}")
+  tab = open_design(plan)
   expect figures(tab).join(", ") == amounts and tab.texts(css(".reason")) == [reason]
 }
 
@@ -173,7 +173,7 @@ test "the longest searches give their answers" {
     ),
   )
 
-  tab = open_tab("/?jaws={link}")
+  tab = open_design(recipe.parse(link) else panic("that link is damaged"))
   tab.click("Make it shut")
   expect caption(tab) == words
 }

@@ -1,9 +1,8 @@
 // Tries the gestures against each other, and against everything else that the page offers.
 import test_tabs { BoundingBox, BrowserTab, css, open_tab, wait }
-import ./acting { carry, move_to }
+import ./acting { carry, move_to, open_design }
 import ./commands
 import ./reading { attribute_of, place_of }
-import ./recipe
 import ./samples
 
 with test_tabs
@@ -120,10 +119,11 @@ test "whatever a pointer can drag, the Tab key reaches and an arrow key moves" {
   }
 }
 
-fn rescue_a_long_sling(tab: BrowserTab) {
-  tab.visit("/?jaws={recipe.write(samples.with_bands(380, 2300, 200, 80))}")
+fn rescue_a_long_sling() -> BrowserTab {
+  tab = open_design(samples.with_bands(380, 2300, 200, 80))
   tab.set_frame_rate(4)
   tab.press_in("Make it shut", "enter")
+  tab
 }
 
 fn shows_cure(tab: BrowserTab) -> Bool {
@@ -131,8 +131,7 @@ fn shows_cure(tab: BrowserTab) -> Bool {
 }
 
 test "a cure stays lit through waiting, pointing and the Tab key" {
-  tab = open_tab("/")
-  rescue_a_long_sling(tab)
+  tab = rescue_a_long_sling()
   wait(10s)
   tab.hover("Snap")
   for _ in 0..12 { tab.press("tab") }
@@ -154,8 +153,7 @@ test "every kind of action puts a cure's light out" {
     (css("li:last-child button"), "enter"),
   )
 
-  tab = open_tab("/")
-  rescue_a_long_sling(tab)
+  tab = rescue_a_long_sling()
   expect shows_cure(tab)
   tab.press_in(target, key)
   expect not reading.lit(tab).has("sling") and not reading.caption(tab).ends_with("Now it shuts.")

@@ -1,5 +1,5 @@
 import test_tabs { BrowserTab, open_tab, wait }
-import ./acting { set_slider }
+import ./acting { link_to, set_slider }
 import ./linkage
 import ./reading { drawn_lengths, figures, goblin_lengths, marked_bars, place_of }
 import ./samples { with_bar }
@@ -55,14 +55,14 @@ test "a link to jaws that can't be assembled says so, and doesn't blame the gobl
   )
   expect drawn_lengths(tab) == goblin_lengths and marked_bars(tab) == []
   expect tab.is_visible(wont_fit) and reading.caption(tab) == usual_caption
-  expect tab.is_disabled("Undo") and tab.address() == "/?jaws={recipe.write(design.goblin)}"
+  expect tab.is_disabled("Undo") and tab.address() == link_to(design.goblin)
 }
 
 test "any link opens its own jaws, or else the goblin shark and a notice, and never marks a bar" {
   set_time_limit(120s)
   plan = with_bar(each(design.Bar.all), each(40, 150, 420))
   fits = { linkage.assemble(plan).design == plan } catch _ { false }
-  tab = open_tab("/?jaws={recipe.write(plan)}")
+  tab = open_tab(link_to(plan))
   expect reading.drawn_design(tab) == if fits { plan } else { design.goblin }
   expect marked_bars(tab) == [] and reading.flaws(tab) == [] and tab.is_disabled("Undo")
   expect tab.is_visible(wont_fit) == not fits

@@ -1,22 +1,15 @@
 import test_tabs { BrowserTab, css, open_tab, wait }
-import ./acting { set_slider }
+import ./acting { open_design, set_slider }
 import ./design { Design, Knob, Tuning }
 import ./geometry { distance, distance_to_segment, polar }
 import ./linkage
 import ./reading { attribute_of, ends_of, read_point }
-import ./recipe
 import ./samples { Tweak, tweaked, with_bands, with_pivot }
 import ./species { Species }
 
 with test_tabs
 
 const path_commands = ascii_set("MLQT")
-
-fn open_design(plan: Design) -> BrowserTab {
-  tab = open_tab("/?jaws={recipe.write(plan)}")
-  if reading.marked_bars(tab) != [] { panic("that design was refused") }
-  tab
-}
 
 fn half_width(tab: BrowserTab, selector: Str) -> F64 {
   (attribute_of(tab, selector, "stroke-width").to_float() else panic("no width")) / 2.0

@@ -1,8 +1,7 @@
 import test_tabs { BrowserTab, becomes_true, css, open_tab, wait }
-import ./acting { grab, grab_ring, move_to, set_slider }
+import ./acting { grab, grab_ring, move_to, open_design, set_slider }
 import ./geometry { distance }
 import ./reading { caption, sponge_of }
-import ./recipe
 import ./samples
 import ./species
 
@@ -73,7 +72,7 @@ test "a snap that's interrupted catches nothing" {
 test "a snap that's cut short misses the sponge by as much at any playback speed" {
   set_time_limit(120s)
   (pace, seconds) = each(("Real time", 2), ("Slow", 8), ("Very slow", 32))
-  tab = open_tab("/?jaws={recipe.write(samples.with_bands(410, 500, 200, 0))}")
+  tab = open_design(samples.with_bands(410, 500, 200, 0))
   tab.set_frame_rate(10)
   tab.click(pace)
   tab.click("Snap")
@@ -150,7 +149,7 @@ test "wherever a bite has put the sponge, it keeps to a pointer that grabs it, u
     (:harpoon, Point { x: 1075.0, y: 370.0 }),
   )
 
-  tab = open_tab("/?jaws={recipe.write(species.design_of(kind))}")
+  tab = open_design(species.design_of(kind))
   tab.set_frame_rate(10)
   grab(tab, 905.0, 430.0)
   move_to(tab, home.x, home.y)
@@ -179,7 +178,7 @@ test "a sponge that's only pressed is still where its dare put it" {
 }
 
 test "a sponge that's picked up by the glass drifts clear of it when it's let go" {
-  tab = open_tab("/?jaws={recipe.write(species.design_of(:harpoon))}")
+  tab = open_design(species.design_of(:harpoon))
   grab(tab, 905.0, 430.0)
   move_to(tab, 1075.0, 370.0)
   tab.pointer_up()

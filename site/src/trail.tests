@@ -1,10 +1,9 @@
 import test_tabs { css, open_tab, wait }
-import ./acting { set_slider }
+import ./acting { open_design, set_slider }
 import ./reading { ends_of, points_of }
 import ./design
 import ./linkage
 import ./snap
-import ./recipe
 import ./samples { with_pivot }
 
 with test_tabs
@@ -51,7 +50,7 @@ fn creeper(return_x: design.Across) -> design.Design {
 
 test "the dots of a slow snap go all the way to where the teeth bite, or it's cut short" {
   (return_x, last_place) = each((680, "translate(96"), (620, "translate(84"))
-  tab = open_tab("/?jaws={recipe.write(creeper(return_x))}")
+  tab = open_design(creeper(return_x))
   last_dot = reading.attribute_of(tab, ".flash.upper_tip:has(+ polyline)", "transform")
   expect last_dot.starts_with(last_place)
 }
