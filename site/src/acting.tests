@@ -2,7 +2,7 @@
 import test_tabs { BrowserTab, css, open_blank_tab, wait }
 import ./design { Design }
 import ./geometry { Point }
-import ./reading { drawn_design, place_of, slider }
+import ./reading { drawn_design, place_of, slider, sponge_of }
 import ./recipe
 import ./samples
 
@@ -61,6 +61,18 @@ pub fn carry(tab: BrowserTab, label: Str, dx: F64, dy: F64) {
   from = place_of(tab, label)
   grab(tab, from.x, from.y)
   move_to(tab, from.x + dx, from.y + dy)
+}
+
+// Picks up the sponge by its middle and moves it to this place, without letting go.
+pub fn carry_sponge(tab: BrowserTab, x: F64, y: F64) {
+  from = sponge_of(tab)
+  grab(tab, from.x, from.y)
+  move_to(tab, x, y)
+}
+
+pub fn drag_sponge(tab: BrowserTab, x: F64, y: F64) {
+  carry_sponge(tab, x, y)
+  tab.pointer_up()
 }
 
 pub fn swipe(tab: BrowserTab, from: Point, to: Point) {

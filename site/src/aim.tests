@@ -1,10 +1,12 @@
 // What a press in the tank takes.
 import random
 import test_tabs { BrowserTab, css, open_tab }
-import ./acting { carry, grab, move_to, open_design, open_phone, set_up, swipe, visit_design }
+import ./acting {
+  carry, drag_sponge, grab, move_to, open_design, open_phone, set_up, swipe, visit_design,
+}
 import ./design { Bar }
 import ./geometry { Point, distance, polar }
-import ./reading { drawn_design, place_of, sponge_of }
+import ./reading { drawn_design, place_of, sponge_of, sponge_start }
 import ./samples { with_bands, with_pivot }
 import ./species { design_of }
 
@@ -14,11 +16,9 @@ test "a finger or a mouse on the sponge takes it, and not the Harpoon's teeth be
   tab = if is_phone { open_phone() } else { open_tab("/") }
   set_up(tab, "Harpoon")
   if is_phone {
-    swipe(tab, Point { x: 905.0, y: 430.0 }, Point { x: 951.0, y: 430.0 })
+    swipe(tab, sponge_start, Point { x: 951.0, y: 430.0 })
   } else {
-    grab(tab, 905.0, 430.0)
-    move_to(tab, 951.0, 430.0)
-    tab.pointer_up()
+    drag_sponge(tab, 951.0, 430.0)
   }
 
   expect distance(sponge_of(tab), Point { x: 951.0, y: 430.0 }) < 0.1
@@ -88,7 +88,7 @@ fn crowd_round(tab: BrowserTab, label: Str, edit dice: random.Rng) -> Point {
   visit_design(tab, plan)
   tab.set_frame_rate(4)
   place = middle + polar(360.0 * dice.float(), 20.0 + 30.0 * dice.float())
-  swipe(tab, Point { x: 905.0, y: 430.0 }, place)
+  swipe(tab, sponge_start, place)
   middle
 }
 

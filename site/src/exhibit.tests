@@ -3,7 +3,7 @@ import test_tabs { BrowserTab, css, open_tab, wait }
 import ./acting { grab, link_to, move_to, open_design, set_slider }
 import ./design { goblin }
 import ./geometry { Point }
-import ./reading { drawn_design, figures, flaws, place_of, slider }
+import ./reading { drawn_design, figures, flaws, place_of, slider, sponge_start }
 import ./samples { high_ear, with_bands, with_bar }
 import ./species { design_of }
 
@@ -214,7 +214,7 @@ fn interrupt(tab: BrowserTab, how: Interruption) {
       tab.click(css("li:last-child button"))
     }
     :drag(target) => {
-      from = if target == "Sponge" { Point { x: 905.0, y: 430.0 } } else { place_of(tab, target) }
+      from = if target == "Sponge" { sponge_start } else { place_of(tab, target) }
       grab(tab, from.x.round(), from.y.round())
       move_to(tab, from.x.round() - 10.0, from.y.round())
     }

@@ -42,6 +42,9 @@ pub fn place_of(tab: BrowserTab, label: Str) -> Point {
   read_point(transform.replace("translate(", "").replace(")", ""))
 }
 
+// Where the sponge is on a fresh page.
+pub const sponge_start = Point { x: 905.0, y: 430.0 }
+
 pub fn sponge_of(tab: BrowserTab) -> Point {
   style = attribute_of(tab, ".sponge", "style").cut_text("translate: ").1 else panic("no place")
   read_point(style.cut(';').0.replace("px", "").replace(" ", ","))

@@ -1,25 +1,21 @@
 import test_tabs { BrowserTab, becomes_true, css, open_tab, wait }
-import ./acting { grab, grab_ring, move_to, open_design, set_slider }
+import ./acting { carry_sponge, drag_sponge, grab, grab_ring, move_to, open_design, set_slider }
 import ./geometry { distance }
-import ./reading { caption, sponge_of }
+import ./reading { caption, sponge_of, sponge_start }
 import ./samples
 import ./species
 
 with test_tabs
 
-fn is_drawn_at(tab: BrowserTab, place: Str) -> Bool {
-  (tab.attribute(css(".sponge"), "style") else "").contains(place)
-}
-
 test "a full snap catches the sponge, says so only afterward, and lets it drift home" {
   tab = open_tab("/")
   tab.click("Snap")
   wait(800ms)
-  expect caption(tab) == "Snap!" and is_drawn_at(tab, "905px 430px")
+  expect caption(tab) == "Snap!" and sponge_of(tab) == sponge_start
   wait(1s)
-  expect caption(tab).starts_with("Caught it!") and not is_drawn_at(tab, "905px 430px")
+  expect caption(tab).starts_with("Caught it!") and sponge_of(tab) != sponge_start
   wait(1s)
-  expect is_drawn_at(tab, "905px 430px")
+  expect sponge_of(tab) == sponge_start
 }
 
 test "a timid pull misses" {
@@ -35,9 +31,7 @@ test "a miss says how far short the teeth fell" {
   // The tip of the upper jaw stops 99.8 mm from the middle of this sponge. The jaw is 19 mm wide,
   // and the sponge's radius is 26 mm.
   tab = open_tab("/")
-  grab(tab, 905.0, 430.0)
-  move_to(tab, 1066.0, 366.0)
-  tab.pointer_up()
+  drag_sponge(tab, 1066.0, 366.0)
   tab.click("Snap")
   wait(2s)
   expect caption(tab) == "Missed by 65 mm."
@@ -45,19 +39,16 @@ test "a miss says how far short the teeth fell" {
 
 test "the sponge can be dragged out of reach, but not out of the tank" {
   tab = open_tab("/")
-  grab(tab, 905.0, 430.0)
-  move_to(tab, 1250.0, 740.0)
-  tab.pointer_up()
-  expect is_drawn_at(tab, "1160px 680px")
+  drag_sponge(tab, 1250.0, 740.0)
+  expect sponge_of(tab) == Point { x: 1160.0, y: 680.0 }
 }
 
 test "Escape puts a dragged sponge back" {
   tab = open_tab("/")
-  grab(tab, 905.0, 430.0)
-  move_to(tab, 1000.0, 500.0)
-  expect not is_drawn_at(tab, "905px 430px")
+  carry_sponge(tab, 1000.0, 500.0)
+  expect sponge_of(tab) != sponge_start
   tab.press("escape")
-  expect is_drawn_at(tab, "905px 430px")
+  expect sponge_of(tab) == sponge_start
 }
 
 test "a snap that's interrupted catches nothing" {
@@ -89,7 +80,7 @@ test "a sponge that the teeth rake through after a short pull is no miss" {
   grab_ring(tab)
   move_to(tab, 380.0, 622.0)
   tab.pointer_up()
-  expect becomes_true(2s, () => not is_drawn_at(tab, "905px 430px"))
+  expect becomes_true(2s, () => sponge_of(tab) != sponge_start)
   wait(2s)
   expect caption(tab).starts_with("It slipped out.") or caption(tab).starts_with("Knocked away!")
 }
@@ -106,9 +97,7 @@ test "the upper teeth knock away a sponge that a short lower jaw doesn't reach" 
 
 test "a miss is measured from the point of a tooth, if that comes nearer than the jaw" {
   tab = open_tab("/")
-  grab(tab, 905.0, 430.0)
-  move_to(tab, 1000.0, 470.0)
-  tab.pointer_up()
+  drag_sponge(tab, 1000.0, 470.0)
   tab.click("Snap")
   wait(2s)
   expect [50, 51, 52, 53, 54, 55, 56].any(gap => caption(tab) == "Missed by {gap} mm.")
@@ -116,17 +105,13 @@ test "a miss is measured from the point of a tooth, if that comes nearer than th
 
 test "a sponge that's been knocked away is picked up where it lies" {
   tab = open_tab("/")
-  grab(tab, 905.0, 430.0)
-  move_to(tab, 930.0, 340.0)
-  tab.pointer_up()
+  drag_sponge(tab, 930.0, 340.0)
   tab.click("Snap")
   wait(1600ms)
   lying = sponge_of(tab)
   expect distance(lying, Point { x: 1019.0, y: 346.0 }) < 25.0
 
-  grab(tab, lying.x, lying.y)
-  move_to(tab, lying.x, lying.y + 100.0)
-  tab.pointer_up()
+  drag_sponge(tab, lying.x, lying.y + 100.0)
   wait(2s)
   expect distance(sponge_of(tab), lying + Point { y: 100.0 }) < 0.1
 }
@@ -151,9 +136,7 @@ test "wherever a bite has put the sponge, it keeps to a pointer that grabs it, u
 
   tab = open_design(species.design_of(kind))
   tab.set_frame_rate(10)
-  grab(tab, 905.0, 430.0)
-  move_to(tab, home.x, home.y)
-  tab.pointer_up()
+  drag_sponge(tab, home.x, home.y)
   left_at = sponge_of(tab)
   tab.click("Snap")
   wait(each(1700ms, 2s))
@@ -179,9 +162,7 @@ test "a sponge that's only pressed is still where its dare put it" {
 
 test "a sponge that's picked up by the glass drifts clear of it when it's let go" {
   tab = open_design(species.design_of(:harpoon))
-  grab(tab, 905.0, 430.0)
-  move_to(tab, 1075.0, 370.0)
-  tab.pointer_up()
+  drag_sponge(tab, 1075.0, 370.0)
   tab.click("Snap")
   wait(2s)
   grab(tab, 1185.0, 380.0)
