@@ -3,11 +3,14 @@ import random
 import test_tabs { BrowserTab, open_tab, wait }
 import ./acting { grab, move_to, set_slider }
 import ./design { Bar, Design, Knob, Pin, Pivot, goblin }
+import ./edits { Edit }
 import ./geometry { Point, distance }
 import ./linkage { Linkage, assemble }
+import ./pose
 import ./reading { drawn_design, flaws, marked_bars, place_of }
 import ./rescue
 import ./snap
+import ./species { Species }
 
 type Ending = lift | escape | undo
 
@@ -149,13 +152,20 @@ fn drag(tab: BrowserTab, edit model: Model, pivot: Pivot, shifts: [Point], endin
 fn random_steps(seed: u64, count: Int, has_drags: Bool) -> List<Step> {
   var dice = random.new(seed), steps = List<Step>()
   while steps.size < count {
-    match dice.below(if has_drags { 16 } else { 10 }) {
+    match dice.below(if has_drags { 19 } else { 13 }) {
       0..=2 => steps.push(:slide(Bar.all[dice.below(7)], dice.below(241) - 120))
       3..=5 => steps.push(:nudge(design.pins[dice.below(10)], Arrow.all[dice.below(4)]))
       6 => steps.push(:choose(Species.all[dice.below(4)]))
       7 => steps.grow_by(1 + dice.below(4), :undo)
       8 => steps.grow_by(1 + dice.below(3), :redo)
       9 => steps.push(:snap)
+      10..=12 => {
+        // Tuning is the likeliest way to get jaws that never shut, so a rescue is tried next.
+        knob = Knob.all[dice.below(4)]
+        places = (knob.most - knob.least) / knob.step + 1
+        steps.push(:tune(knob, knob.least + knob.step * dice.below(places)))
+        steps.push(:make_it_shut)
+      }
       else => {
         near = Point { x: F64(dice.below(21) - 10), y: F64(dice.below(21) - 10) } * 2.0
         steps.push(
@@ -168,31 +178,17 @@ fn random_steps(seed: u64, count: Int, has_drags: Bool) -> List<Step> {
   steps
 }
 
-// After every five steps comes a turn of a band's slider, and a rescue if that's on offer.
-fn with_tuning(steps: [Step], seed: u64) -> List<Step> {
-  var dice = random.new(seed), mixed = List<Step>()
-  for five in steps.chunks(5) {
-    mixed.extend(five)
-    knob = Knob.all[dice.below(4)]
-    places = (knob.most - knob.least) / knob.step + 1
-    mixed.push(:tune(knob, knob.least + knob.step * dice.below(places)))
-    mixed.push(:make_it_shut)
-  }
-
-  mixed
-}
-
 test "through a long visit, the page shows the right design and marks the right bar"
     with test_tabs {
   set_time_limit(360s)
 
   // Drags need Chromium, which is slower.
-  (seed, count, has_drags) = each((1, 150, false), (2, 150, false), (3, 50, true))
+  (seed, count, has_drags) = each((1, 260, false), (2, 260, false), (3, 80, true))
   tab = open_tab("/")
   tab.set_frame_rate(4)
   tab.click("Strange jaws")
   var model = Model {}, refusals = 0, cures = 0
-  for step in with_tuning(random_steps(u64(seed), count, has_drags), u64(seed)) {
+  for step in random_steps(u64(seed), count, has_drags) {
     take_step(tab, edit model, step)
     expect drawn_design(tab) == model.versions[model.at]
     expect marked_bars(tab) == model.marked
