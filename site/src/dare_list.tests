@@ -1,5 +1,5 @@
 import test_tabs { BrowserTab, css, open_tab, wait }
-import ./acting { set_slider }
+import ./acting { grab, move_to, set_slider }
 import ./reading { caption }
 
 with test_tabs
@@ -48,4 +48,53 @@ test "a stronger sling wins the dare for speed" {
   set_slider(tab, "Sling strength", 4600)
   snap_and_wait(tab)
   expect done(tab) == ["First bite", "Catch it at 4 m/s"]
+}
+
+fn take_on(tab: BrowserTab, species: Str, dare: Str) {
+  tab.click("Strange jaws")
+  tab.click(species)
+  wait(2s)
+  tab.click("Dares")
+  tab.click(css("strong", text: dare))
+}
+
+fn set_jaws(tab: BrowserTab, upper: Int, lower: Int) {
+  set_slider(tab, "Upper jaw", upper)
+  set_slider(tab, "Lower jaw", lower)
+}
+
+fn verdict_at_rest(tab: BrowserTab) -> Text {
+  wait(2s)
+  tab.click("Snap")
+  wait(4s)
+  caption(tab)
+}
+
+test "one visit can win every dare, and the caption counts them" {
+  set_time_limit(120s)
+  tab = open_tab("/")
+  tab.set_frame_rate(10)
+  expect verdict_at_rest(tab) == "Caught it! That’s 1 of the 6 dares. Pick another."
+
+  take_on(tab, "Goblin shark", "Just out of reach")
+  set_jaws(tab, 200, 335)
+  expect verdict_at_rest(tab) == "Caught it! That’s 2 of the 6 dares. Pick another."
+
+  take_on(tab, "Goblin shark", "Catch it at 4 m/s")
+  set_slider(tab, "Sling strength", 4600)
+  expect verdict_at_rest(tab) == "Caught it! That’s 3 of the 6 dares. Pick another."
+
+  take_on(tab, "Goblin shark", "Catch it with a 90° gape")
+  grab(tab, 428.0, 460.0)
+  move_to(tab, 410.0, 420.0)
+  tab.pointer_up()
+  expect verdict_at_rest(tab) == "Caught it! That’s 4 of the 6 dares. Pick another."
+
+  take_on(tab, "Dredger", "On the seabed")
+  set_jaws(tab, 233, 368)
+  expect verdict_at_rest(tab) == "Caught it! That’s 5 of the 6 dares. Pick another."
+
+  take_on(tab, "Harpoon", "The far side")
+  set_jaws(tab, 189, 315)
+  expect verdict_at_rest(tab) == "Caught it! You’ve done every dare."
 }

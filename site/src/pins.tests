@@ -1,7 +1,10 @@
 import test_tabs { css, open_tab, wait }
-import ./acting { carry, grab, move_to, set_up }
+import ./acting { carry, grab, move_to, set_slider, set_up }
 import ./geometry { distance }
-import ./reading { caption, drawn_lengths, ends_of, goblin_lengths, marked_bars, place_of, slider }
+import ./reading {
+  attribute_of, caption, drawn_lengths, ends_of, goblin_lengths, marked_bars, place_of, points_of,
+  slider,
+}
 
 with test_tabs
 
@@ -152,4 +155,55 @@ test "an arrow key that would cross shut jaws leaves the heel where it is, and s
   tab.press_in("Heel", "up")
   expect distance(place_of(tab, "Heel"), before + Point { y: -5.0 }) <= 2.0
   expect marked_bars(tab) == []
+}
+
+test "a line runs to a cross where a refused pivot is wanted, until it fits or is let go" {
+  tab = open_tab("/")
+  (stuck, wanted) = (Point { x: 735.0, y: 160.0 }, Point { x: 790.0, y: 160.0 })
+  carry(tab, "Snout pivot", 10.0, 0.0)
+  move_to(tab, 790.0, 160.0)
+  expect points_of(tab, ".unreachable [stroke-dasharray]") == [stuck, wanted]
+  expect attribute_of(tab, ".unreachable path", "transform") == "translate(790.00,160.00)"
+  expect marked_bars(tab) == [:hanger]
+
+  move_to(tab, 730.0, 160.0)
+  expect place_of(tab, "Snout pivot") == Point { x: 730.0, y: 160.0 }
+  expect tab.count(css(".unreachable")) == 0 and marked_bars(tab) == []
+
+  move_to(tab, 790.0, 160.0)
+  expect tab.count(css(".unreachable")) == 1
+  tab.pointer_up()
+  expect place_of(tab, "Snout pivot") == Point { x: 730.0, y: 160.0 }
+  expect tab.count(css(".unreachable")) == 0 and marked_bars(tab) == [:hanger]
+}
+
+// The tests' browser can't hold the right button down. But taking a pin clears a mark, so a mark
+// that stays shows that the press took nothing.
+test "the right button doesn't take a pin, as the left does" {
+  tab = open_tab("/")
+  set_slider(tab, "Cheek bar", 60)
+  move_to(tab, snout.x, snout.y)
+  tab.right_click(css("#tank"))
+  move_to(tab, 705.0, 180.0)
+  expect marked_bars(tab) == [:cheek]
+  expect place_of(tab, "Snout pivot") == snout and tab.is_disabled("Undo")
+  grab(tab, snout.x, snout.y)
+  expect marked_bars(tab) == []
+}
+
+test "an arrow key moves a pin with Shift held, but not with Ctrl" {
+  tab = open_tab("/")
+  tab.press_in("Snout pivot", "ctrl+down")
+  expect place_of(tab, "Snout pivot") == snout and tab.is_disabled("Undo")
+  tab.press("shift+down")
+  expect place_of(tab, "Snout pivot") == Point { x: 725.0, y: 165.0 }
+}
+
+test "teeth that are dragged past straight leave their jaw's bend at 0°, with no bar marked" {
+  tab = open_tab("/")
+  grab(tab, 649.0, 614.0)
+  move_to(tab, 649.0, 514.0)
+  tab.pointer_up()
+  expect reading.drawn_design(tab).lower_bend == 0 and marked_bars(tab) == []
+  expect tab.address().ends_with("-175-195-155-130-217-127-174-22-0-313-2300-200-80")
 }

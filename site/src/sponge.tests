@@ -170,3 +170,33 @@ test "a sponge that's picked up by the glass drifts clear of it when it's let go
   tab.pointer_up()
   expect sponge_of(tab).x == 1160.0
 }
+
+test "the arrow keys move the sponge with nothing to undo, but not up to the glass" {
+  tab = open_tab("/")
+  for key in ["left", "left", "down"] { tab.press_in("Sponge", key) }
+  expect sponge_of(tab) == Point { x: 895.0, y: 435.0 } and tab.is_disabled("Undo")
+  tab.click("Snap")
+  wait(4s)
+  expect caption(tab) == "Caught it! Now try a dare, or invent a stranger bite."
+
+  drag_sponge(tab, 1160.0, 400.0)
+  tab.press("right")
+  expect tab.is_focused("Sponge") and distance(sponge_of(tab), Point { x: 1160.0, y: 400.0 }) < 0.01
+}
+
+test "a sponge that slips out is put down to the pull, unless the jaws never shut" {
+  tab = open_tab("/")
+  tab.set_frame_rate(10)
+  drag_sponge(tab, 690.0, 500.0)
+  grab_ring(tab)
+  move_to(tab, 410.0, 622.0)
+  tab.pointer_up()
+  wait(4s)
+  expect caption(tab) == "It slipped out. Pull farther back."
+
+  set_slider(tab, "Sling length", 380)
+  wait(2s)
+  tab.click("Snap")
+  wait(5s)
+  expect caption(tab) == "It slipped out. These jaws never shut."
+}
