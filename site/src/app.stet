@@ -13,6 +13,8 @@ import ./tank { Tank }
 // The search for a cure may swing 3,500 designs through their strokes, and has a second to do it.
 const config = site.Config { wasm: ["site/src/rescue"] }
 
+with sharing.Copier = sharing.BrowserCopier {}
+
 view Page() {
   var skin_percent = 45
   var listener = shortcuts.Listener()

@@ -52,13 +52,26 @@ fn write_address() {
   }
 }
 
+// The tests' browser always lets a page copy, so a test puts a fake here to have it refused.
+pub port Copier {
+  write(text: Str) within forever -> copied | refused
+}
+
+pub data BrowserCopier {}
+
+pub BrowserCopier is Copier {
+  fn write(self, text: Str) -> Copier.write {
+    if await Clipboard.write(text) { :copied } else { :refused }
+  }
+}
+
 action copy_link() {
   skip if running
 
   bench.forget_rescue()
   page_address = window.location.origin + window.location.pathname
   link = "{page_address}?jaws={recipe.write(bench.jaws.design)}"
-  if await Clipboard.write(link) {
+  if await Copier.write(link) is :copied {
     toasts.show("Copied a link to these jaws.", kind: :success)
   } else {
     toasts.show("This browser wouldn’t copy it. The link is in the address bar.", kind: :warning)

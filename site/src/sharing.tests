@@ -46,6 +46,21 @@ test "a link that's copied straight after an edit opens the same jaws for a frie
   expect drawn_lengths(friend)[1] == 210.0
 }
 
+type RefusingClipboard {}
+
+RefusingClipboard is Copier {
+  fn write(self, _text: Str) -> Copier.write { :refused }
+}
+
+test "if the browser won't copy the link, a notice points to the address, which has it"
+    with Copier = RefusingClipboard {} {
+  tab = open_tab("/")
+  set_slider(tab, "Hanger", 210)
+  tab.click("Copy link")
+  expect tab.is_visible("This browser wouldn’t copy it. The link is in the address bar.")
+  expect tab.address().ends_with("-175-210-155-130-217-127-265-22-9-313-2300-200-80")
+}
+
 const wont_fit = "That link’s jaws won’t fit together, so here is the goblin shark."
 const usual_caption = "Pull the green ring to bite. Drag any pivot or joint to rebuild the jaws."
 
