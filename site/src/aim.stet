@@ -1,11 +1,14 @@
 // Which of the things under a pointer a press takes.
-import ./design { Pin }
+import ./design { Bar, Pin }
 
-pub type Target = pin(Pin) | sponge
+// Everything in the tank that a press can take. The ring and the bars both pull the jaws back.
+pub type Target = pin(Pin) | sponge | ring | bar(Bar)
 
-// A direct hit is on the thing as it's drawn, and any other is in the unseen margin round it. `gap`
-// is the distance to its middle.
-pub data Hit { target: Target, is_direct: Bool, gap: F64 } where gap >= 0.0
+// The pins and the sponge are small and can crowd together, so they compete for a press. A direct
+// hit is on one as it's drawn, and any other is in the unseen margin round it. `gap` is the
+// distance to its middle.
+pub data Hit { target: Target, is_direct: Bool, gap: F64 }
+  where gap >= 0.0 and target is (:pin(_) | :sponge)
 
 fn Hit.is_on_pin(self) -> Bool { @is_direct and @target is :pin(_) }
 

@@ -58,6 +58,8 @@ test "after any fiddling, the drawing has no flaw, and Redo takes back an Undo" 
     expect flaws(tab) == []
     if tab.is_disabled("Undo") { continue }
 
+    // The steps may have ended by choosing a species, which isn't drawn until its glide is over.
+    wait(1s)
     latest = drawn_design(tab)
     tab.click("Undo")
     expect drawn_design(tab) != latest

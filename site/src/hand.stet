@@ -1,7 +1,7 @@
 // Turns gestures into changes to the exhibit. There's one at a time, in the tank or on a slider.
 import ./aim { Target }
 import ./bench
-import ./design { Bar, Design, Pin, Slider }
+import ./design { Design, Pin, Slider }
 import ./edits { Edit }
 import ./exhibit
 import ./geometry { Point }
@@ -9,10 +9,8 @@ import ./pose
 import ./prey
 import ./sight { locate }
 
-pub type Thing = ring | bar(Bar) | pin(Pin) | sponge(home: Point)
-
-// `notch` and `sponge` are where the jaws and the sponge were drawn when the thing was picked up.
-data Grip { thing: Thing, pointer: Int, from: Point, notch: pose.Notch, sponge: Point }
+// `from` is where the pointer was, and `notch` where the jaws were, when it took the target.
+data Grip { target: Target, pointer: Int, from: Point, notch: pose.Notch }
 
 // `tugging` is holding the ring with the keys.
 type Gesture = idle | gripping(Grip) | sliding(Slider) | tugging
@@ -20,43 +18,32 @@ type Gesture = idle | gripping(Grip) | sliding(Slider) | tugging
 var gesture = Gesture.idle
 live grip: Grip? = if @gesture is :gripping(held) { held } else { none }
 
-// The topmost thing hears a press before the tank does, but only the tank can say where the press
-// was, and whether it was meant for a pin or the sponge below.
-var touched: Thing? = none
-
 // What a press would take, if it's a pin or the sponge.
 pub var hovered: Target? = none
 
 // The pin that's being dragged and where it's wanted, which may not be where it can go.
 pub var reaching: (Pin, Point)? = none
 
-pub live holding = @grip?.thing
-
-pub fn touch(thing: Thing) { @touched = thing }
+pub live holding = @grip?.target
 
 pub fn press(event: PointerEvent) {
-  topmost = @touched.take()
+  sight.capture(event)
   if @grip is not none or event.button != 0 { return }
-  target = sight.target_of(event)
-  thing = target.map(thing_for) else topmost else return
-  if target is some(meant) and thing != topmost {
-    // The browser would give the focus, and so the arrow keys, to the topmost.
-    event.prevent_default()
-    sight.focus(meant)
-  }
-
+  target = sight.target_of(event) else return
+  sight.steer_focus(event, target)
   exhibit.end_glide()
-  (from, notch, sponge) = (locate(event), exhibit.notch, sight.sponge_place())
-  take_hold(:gripping(Grip { thing, pointer: event.id, from, notch, sponge }))
-  if thing is :sponge(_) { prey.move_to(sponge, from: sponge) }
-}
+  take_hold(:gripping(Grip {
+    target,
+    pointer: event.id,
+    from: locate(event),
+    notch: exhibit.notch,
+  }))
 
-fn thing_for(target: Target) -> Thing {
-  if target is :pin(pin) { :pin(pin) } else { :sponge(prey.home) }
+  if target == :sponge { prey.pick_up(sight.sponge_place()) }
 }
 
 pub fn hover(event: PointerEvent) {
-  @hovered = if @grip is none { sight.target_of(event) } else { none }
+  @hovered = if @grip is none { sight.best_hit(event)?.target } else { none }
 }
 
 pub fn leave_tank() { @hovered = none }
@@ -72,10 +59,10 @@ pub fn move(event: PointerEvent) {
   hover(event)
   held = gripped_by(event) else return
   shift = locate(event) - held.from
-  match held.thing {
+  match held.target {
     // The ring slides a millimeter for each notch.
     :ring | :bar(_) => exhibit.pull_to((F64(held.notch) + shift.x).round().to_int_clamped())
-    :sponge(_) => prey.move_to(held.sponge + shift, from: held.sponge)
+    :sponge => prey.drag_by(shift)
     :pin(pin) => {
       wanted = bench.shop.kept.pose(held.notch).at(pin) + shift
       @reaching = (pin, wanted)
@@ -87,7 +74,7 @@ pub fn move(event: PointerEvent) {
 pub fn lift(event: PointerEvent) {
   held = gripped_by(event) else return
   finish()
-  if held.thing is (:ring | :bar(_)) { exhibit.release() }
+  if held.target is (:ring | :bar(_)) { exhibit.release() }
 }
 
 pub fn lose(event: PointerEvent) {
@@ -99,7 +86,7 @@ pub fn lose(event: PointerEvent) {
 pub fn finish() {
   exhibit.end_glide()
   if @gesture is (:gripping(_) | :tugging) { exhibit.relax() }
-  if @holding is some(:sponge(_)) { prey.put_down() }
+  prey.put_down()
   (@gesture, @reaching) = (:idle, none)
   bench.keep()
 }
@@ -107,7 +94,7 @@ pub fn finish() {
 // Ends a drag in the tank as if it had never begun.
 pub fn cancel() {
   if @gesture is not (:gripping(_) | :tugging) { return }
-  if @holding is some(:sponge(home)) { prey.move_to(home) }
+  prey.put_back()
   bench.abandon()
   finish()
 }

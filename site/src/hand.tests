@@ -90,11 +90,11 @@ test "whichever control a finger leaves, a drag either ends or goes on as one st
 }
 
 // Anything new that a pointer can pick up has to be given a row here.
-fn keyboard_stand_in(thing: Thing) -> Text {
-  match thing {
+fn keyboard_stand_in(target: Target) -> Text {
+  match target {
     :ring | :bar(_) => "Ring"
     :pin(pin) => pin.label()
-    :sponge(_) => "Sponge"
+    :sponge => "Sponge"
   }
 }
 
@@ -104,10 +104,10 @@ fn picture(tab: BrowserTab) -> (List<Point>, Text) {
 
 test "whatever a pointer can drag, the Tab key reaches and an arrow key moves" {
   set_time_limit(120s)
-  others: List<Thing> = [:ring, :bar(:cheek), :sponge(Point {})]
+  others: List<Target> = [:ring, :bar(:cheek), :sponge]
   tab = open_tab("/")
   tab.set_frame_rate(4)
-  for thing in design.pins.map(pin => Thing.pin(pin)) + others {
+  for thing in design.pins.map(pin => Target.pin(pin)) + others {
     target = keyboard_stand_in(thing)
     expect tab.attribute(target, "tabindex") == "0"
     tab.focus(target)

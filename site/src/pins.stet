@@ -29,8 +29,6 @@ view Handle(pin: Pin) {
     role="application"
     aria-label={pin.label()}
     aria-description="Move it with the arrow keys."
-    on.pointerdown={hand.touch(:pin(pin))}
-    on.pointermove={}
     on.keydown={if arrow(event) is some(shift) { hand.nudge(pin, shift) }}
   >
     <circle class="target" r="26"/>

@@ -34,8 +34,6 @@ pub view Ring() {
       role="application"
       aria-label="Ring"
       aria-description="Pull it with the arrow keys, and press Enter to let go."
-      on.pointerdown={hand.touch(:ring)}
-      on.pointermove={}
       on.keydown={press_key(event)}
       on.keydown.enter={hand.let_ring_go()}
       on.keydown.space.prevent={hand.let_ring_go()}

@@ -7,10 +7,17 @@ import ./pose { Pose }
 import ./svg
 import ./teeth
 
-pub view Cartilage(bar: Bar, now: Pose, is_lit: Bool, is_refused: Bool, ...g) {
+pub view Cartilage(bar: Bar, now: Pose, is_lit: Bool, is_refused: Bool) {
   ends = svg.points([now.at(bar.from), now.at(bar.to)])
 
-  <g class="bar" class.lit={is_lit} class.refused={is_refused} data-bar={bar.name} ...>
+  // A bar takes no focus, so without a handler the tank would take over its pointer at once.
+  <g
+    class="bar"
+    class.lit={is_lit}
+    class.refused={is_refused}
+    data-bar={bar.name}
+    on.pointerdown={}
+  >
     <title>{bar.label}</title>
     <polyline class="halo" points={ends}/>
     <polyline class="edge" points={ends} stroke-width={flesh.bar_width}/>

@@ -34,13 +34,13 @@ fn carried(seat: bite.Seat) -> Look {
 
 fn nudge(shift: Point) {
   bench.forget_rescue()
-  prey.move_to(prey.home + shift)
+  prey.nudge(shift)
 }
 
 pub view Sponge() {
   <g
     class="sponge"
-    class.afloat={not @look.is_carried and hand.holding is not some(:sponge(_))}
+    class.afloat={not @look.is_carried and hand.holding is not some(:sponge)}
     style.translate="{@look.place.x}px {@look.place.y}px"
     style.rotate="{@look.tilt}deg"
     style.scale="{1.0 / @look.squeeze} {@look.squeeze}"
@@ -48,8 +48,6 @@ pub view Sponge() {
     role="application"
     aria-label="Sponge"
     aria-description="Move it with the arrow keys."
-    on.pointerdown={hand.touch(:sponge(prey.home))}
-    on.pointermove={}
     on.keydown={if pins.arrow(event) is some(shift) { nudge(shift) }}
   >
     <circle class="target" r="44"/>

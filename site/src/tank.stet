@@ -17,6 +17,7 @@ pub view Tank(skin_percent: Int) {
   skin_opacity = F64(skin_percent) / 100.0
   has_mark = bench.refusal is not none or bench.last_rescue is :cured(_)
 
+  // Only the tank acts on the pointer, and sight.stet finds what it's on from the drawing.
   <svg
     id="tank"
     viewBox="0 0 {tank_width} {tank_height}"
@@ -51,8 +52,6 @@ pub view Tank(skin_percent: Int) {
           now={exhibit.now}
           is_lit={lengths.lit_bars.has(bar)}
           is_refused={bench.refusal?.bar == bar}
-          on.pointerdown={hand.touch(:bar(bar))}
-          on.pointermove={}
         />
       }
       <Pins/>
