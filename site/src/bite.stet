@@ -1,14 +1,19 @@
 // What a snap does to the sponge.
+//
+// The sponge is soft, so there are two measures. Its `dent` is how far the middle of a bar presses
+// into it. That decides whether the bars seize it, since the teeth just sink in meanwhile. Its
+// `clearance` is from the teeth and the bars as they're drawn. That decides whether it's touched at
+// all, so that no touch which can be seen is called a miss.
 import ./design { Bar }
 import ./flesh
 import ./geometry { Point, distance, distance_to_segment, polar, sidedness, turn }
 import ./pose { Pose }
-import ./snap { Snap }
+import ./snap { Frame, Snap }
 import ./teeth
 
 pub const sponge_radius = 26.0
 
-// The sponge is soft, so the jaws can press this far into it and still slide past.
+// A bar can dent the sponge by this much and still slide past.
 const give_mm = 18.0
 const knocked_mm = 110.0
 
@@ -26,30 +31,56 @@ pub type Outcome =
   | slipped(ms: F64, seat: Seat)
   | caught(ms: F64, seat: Seat)
 
-// A sponge that a tooth or a jaw touches while it's between both jaws is carried along. Any other
-// touch knocks it away, unless the bars go on to seize it.
+// The verdict is the first of these that applies.
 pub fn judge(flight: Snap, sponge: Point) -> Outcome {
   // A miss touched nothing in any frame, and no frame came nearer than it says.
   claim if result is :missed(by_mm) {
     every frame in flight.frames { 0.0 < by_mm <= clearance(frame.pose, sponge) }
   }
 
-  if seize(flight, sponge) is some(outcome) { return outcome }
+  // 1. A sponge that the bars get into the mouth is carried along, whatever touched it first.
+  contact = contact_with_bars(flight, sponge)
+  if contact is :seized(ms, seat) { return carry(flight, ms, seat) }
 
-  var nearest = F64.infinity()
-  for frame in flight.frames {
-    gap = clearance(frame.pose, sponge)
-    if gap > 0.0 {
-      nearest = min(nearest, gap)
-      continue
-    }
-
-    if seat_in(frame.pose, sponge) is some(seat) { return carry(flight, frame.ms, seat) }
-    away = (sponge - frame.pose.joint(:hinge)).heading()
-    return :knocked(frame.ms, sponge + polar(away, knocked_mm))
+  // 2. Jaws with a high arch can shut round a sponge that no bar has dented, which catches it.
+  last = flight.end()
+  if contact is :clear and flight.shuts and seat_in(last.pose, sponge) is some(seat) {
+    return :caught(last.ms, seat)
   }
 
-  :missed(nearest)
+  // 3. Otherwise the first touch carries it along if it's in the mouth, or else knocks it away.
+  var least_clearance = F64.infinity()
+  for frame in flight.frames {
+    millimeters = clearance(frame.pose, sponge)
+    if not (millimeters > 0.0) { return after_touch(flight, frame, sponge) }
+    least_clearance = min(least_clearance, millimeters)
+  }
+
+  // 4. A sponge that nothing touches is missed.
+  :missed(least_clearance)
+}
+
+// What the bars alone do to the sponge. They seize it if they dent it while it's in the mouth.
+// Outside the mouth they may brush it and go on, but a dent that's more than its give shoves it.
+type Contact = seized(ms: F64, seat: Seat) | shoved | brushed | clear
+
+fn contact_with_bars(flight: Snap, sponge: Point) -> Contact {
+  var so_far = Contact.clear
+  for frame in flight.frames {
+    millimeters = dent(frame.pose, sponge)
+    if millimeters < 0.0 { continue }
+    if seat_in(frame.pose, sponge) is some(seat) { return :seized(frame.ms, seat) }
+    if millimeters > give_mm { return :shoved }
+    so_far = :brushed
+  }
+
+  so_far
+}
+
+fn after_touch(flight: Snap, frame: Frame, sponge: Point) -> Outcome {
+  if seat_in(frame.pose, sponge) is some(seat) { return carry(flight, frame.ms, seat) }
+  away = (sponge - frame.pose.joint(:hinge)).heading()
+  :knocked(frame.ms, sponge + polar(away, knocked_mm))
 }
 
 // A sponge that's carried along is caught if the jaws close far enough to squeeze it.
@@ -58,22 +89,8 @@ fn carry(flight: Snap, ms: F64, seat: Seat) -> Outcome {
   if is_squeezed { :caught(ms, seat) } else { :slipped(ms, seat) }
 }
 
-// It's none unless the bars themselves get the sponge into the mouth. The teeth sink in meanwhile.
-fn seize(flight: Snap, sponge: Point) -> Outcome? {
-  var is_brushed = false
-  for frame in flight.frames {
-    gap = distance_to_bars(frame.pose, sponge) - sponge_radius
-    if gap > 0.0 { continue }
-    if seat_in(frame.pose, sponge) is some(seat) { return carry(flight, frame.ms, seat) }
-    if gap < -give_mm { return none }
-    is_brushed = true
-  }
-
-  // Jaws with a high arch can shut round a sponge without touching it.
-  last = flight.end()
-  if is_brushed or not flight.shuts { return none }
-  :caught(last.ms, try seat_in(last.pose, sponge))
-}
+// How far the middle of the nearest bar is inside the sponge. It's negative if that's outside.
+fn dent(now: Pose, sponge: Point) -> F64 { sponge_radius - distance_to_bars(now, sponge) }
 
 // From the edge of the sponge to the nearest tooth or jaw, as they're drawn.
 fn clearance(now: Pose, sponge: Point) -> F64 {
@@ -94,7 +111,11 @@ fn distance_to_bars(now: Pose, point: Point) -> F64 {
 // This is to the outline of the row, which is too narrow for a sponge to fit inside.
 fn distance_to_teeth(now: Pose, jaw: Bar, point: Point) -> F64 {
   (root, tip) = (now.at(jaw.from), now.at(jaw.to))
-  (way, offset, length) = (tip - root, point - root, distance(root, tip).round())
+
+  // A jaw's length is a whole number, which the pose has only to within rounding. The number of
+  // teeth goes by the length, so the least excess could add one that isn't drawn.
+  length = distance(root, tip).round()
+  (way, offset) = (tip - root, point - root)
   inward = sidedness(root, tip, point) * teeth.side(jaw)
   seen = Point { x: (way.x * offset.x + way.y * offset.y) / length, y: inward / length }
 
