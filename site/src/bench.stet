@@ -2,7 +2,7 @@
 // cured.
 import ./edits { Edit }
 import ./linkage { Linkage }
-import ./pose { Refusal }
+import ./refusals { Refusal }
 import ./rescue { Cure }
 import ./snap
 import ./species { Species }

@@ -2,15 +2,15 @@
 import ./bench
 import ./bite { Outcome }
 import ./dares { Dare }
-import ./edits
 import ./exhibit
 import ./prey
+import ./refusals
 
 pub view Caption() {
   <p class="caption" class.refused={bench.refusal is not none} role="status">
     if bench.refusal is some(refusal) {
       <strong>"That won’t fit. "</strong>
-      {edits.explain(refusal)}
+      {refusals.explain(refusal)}
     } else if bench.last_rescue is :cured(cure) {
       "{cure.slider.label()}: {cure.from} → {cure.to} mm. Now it shuts."
     } else if bench.last_rescue is :incurable {

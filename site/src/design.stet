@@ -42,6 +42,26 @@ pub table Bar | label: Str     | from: Pin        | to: Pin {
   lower_jaw   | "Lower jaw"    | :joint(:hinge)   | :joint(:lower_tip)
 }
 
+// The knuckle and the heel are elbows, where a link from a pivot meets an arm from the hinge.
+pub table Elbow | link: Bar | arm: Bar {
+  knuckle       | :hanger   | :cheek
+  heel          | :strut    | :lever
+}
+
+pub fn Joint.elbow(self) -> Elbow? {
+  Elbow.all.first_where(elbow => elbow.link.to == :joint(self))
+}
+
+// The bar that has to meet this one at an elbow, if there is one.
+pub fn Bar.partner(self) -> Bar? {
+  for elbow in Elbow.all {
+    if self == elbow.link { return elbow.arm }
+    if self == elbow.arm { return elbow.link }
+  }
+
+  none
+}
+
 pub table Band | peg: Pivot  | joint: Joint {
   sling        | :sling_peg  | :hinge
   recoil       | :return_peg | :hinge

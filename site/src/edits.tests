@@ -1,4 +1,5 @@
 import random
+import ./design { Joint }
 import ./samples { Nudge, with_bar, with_pivot }
 import ./species
 
@@ -11,7 +12,7 @@ const upright = 208
 fn moved(pin: Pin, x: F64, y: F64) -> Linkage { apply(shark, :move(pin, Point { x, y }, upright)) }
 
 fn complaint(change: Edit, of: Linkage = shark) -> Text {
-  _ = apply(of, change) catch refusal { return explain(refusal) }
+  _ = apply(of, change) catch refusal { return refusals.explain(refusal) }
   "It was accepted."
 }
 
@@ -43,8 +44,8 @@ test "dragging the teeth sets both the length and the bend of their jaw" {
 }
 
 test "a joint can't be dragged through to its mirror position" {
-  expect moved(:joint(:knuckle), 540.0, 210.0) fails Refusal { bar: :hanger, fault: :mirrored, .. }
-  expect moved(:joint(:heel), 640.0, 460.0) fails Refusal { bar: :strut, fault: :mirrored, .. }
+  expect moved(:joint(:knuckle), 540.0, 210.0) fails :snag(:hanger, :mirrored)
+  expect moved(:joint(:heel), 640.0, 460.0) fails :snag(:strut, :mirrored)
 }
 
 test "of two bars that can't meet, the one that was changed is blamed" {
@@ -88,7 +89,7 @@ test "any pin can be moved a little in any direction, and follows the pointer" {
 
 test "the hinge doesn't sink when it's dragged sideways, or up past its pivot" {
   expect moved(:joint(:hinge), 640.0, 365.0) == shark
-  expect moved(:joint(:hinge), 560.0, 5.0) fails Refusal { .. }
+  expect moved(:joint(:hinge), 560.0, 5.0) fails Refusal(_)
 }
 
 type Column = Int where 0 <= it <= 1200
@@ -140,13 +141,13 @@ test "a joint that can't get to the pointer is refused, and the bar that's in it
 
 test "bars are too nearly in line only where no whole lengths would put their joint at the pointer" {
   (hinge, snout) = (harpoon.pose(0).joint(:hinge), harpoon.design.place(:snout))
-  var refusals = 0
+  var in_line = 0
   for x in 510..600 by 3 {
     for y in 240..290 by 3 {
       to = Point { x: F64(x), y: F64(y) }
       _ = apply(harpoon, :move(:joint(:knuckle), to, 0)) catch refusal {
-        if refusal.fault != :in_line { continue }
-        refusals += 1
+        if refusal is not :snag(_, :in_line) { continue }
+        in_line += 1
         for cheek in [-2.0, -1.0, 0.0, 1.0, 2.0].map(more => distance(hinge, to).round() + more) {
           for hanger in [-2.0, -1.0, 0.0, 1.0, 2.0].map(
             more => distance(snout, to).round() + more
@@ -161,5 +162,5 @@ test "bars are too nearly in line only where no whole lengths would put their jo
     }
   }
 
-  expect refusals > 10
+  expect in_line > 10
 }

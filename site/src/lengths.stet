@@ -28,7 +28,7 @@ pub view Lengths() {
         least={design.shortest}
         most={design.longest}
         is_held={hand.holding == some(:bar(bar))}
-        is_refused={bench.refusal?.bar == bar}
+        is_refused={bench.refusal?.bar() == bar}
       />
     }
     <h2>"Tune a band " <small>"Bands are ligaments"</small></h2>

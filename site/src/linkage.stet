@@ -1,6 +1,6 @@
 // A design that has been swung through its whole stroke, and found to fit.
 import ./design { Design }
-import ./pose { Notch, Pose, Refusal, last_notch, solve }
+import ./pose { Misfit, Notch, Pose, last_notch, solve }
 
 // The mouth has to be open here, and the stroke runs both ways from it.
 pub const middle_notch = 240
@@ -37,33 +37,31 @@ spec fn is_reached(plan: Design, notch: Notch) -> Bool {
     and (every earlier in middle_notch..notch { opens(plan, earlier) })
 }
 
-// What a refusal says is what happens at its notch.
-spec fn is_deserved(plan: Design, refusal: Refusal) -> Bool {
+// What a misfit says is what happens at its notch.
+spec fn is_deserved(plan: Design, misfit: Misfit) -> Bool {
   opaque
 
   claim if result {
-    not opens(plan, refusal.notch)
-      and (refusal.notch == middle_notch or not teeth_cross(plan, refusal.notch))
+    not opens(plan, misfit.notch)
+      and (misfit.notch == middle_notch or not teeth_cross(plan, misfit.notch))
   }
 
-  match solve(plan, refusal.notch) {
-    :jams(jam) => refusal == jam
-    :fits(found) => refusal.bar == :lower_jaw and match refusal.fault {
-      :crosses_jaws => refusal.notch == middle_notch and found.gape() < 0.0
+  match solve(plan, misfit.notch) {
+    :jams(jam) => misfit == jam
+    :fits(found) => misfit.bar == :lower_jaw and match misfit.fault {
+      :crosses_jaws => misfit.notch == middle_notch and found.gape() < 0.0
       :folds_back => not (found.gape() >= -90.0)
       else => false
     }
   }
 }
 
-pub fn assemble(plan: Design) -> Linkage fails Refusal {
+pub fn assemble(plan: Design) -> Linkage fails Misfit {
   claim if succeeds { identical(result.design, plan) }
-  claim if fails refusal {
-    is_reached(plan, refusal.notch) and is_deserved(plan, refusal)
-  }
+  claim if fails misfit { is_reached(plan, misfit.notch) and is_deserved(plan, misfit) }
 
   if not is_open(plan, middle_notch) {
-    fail Refusal { bar: :lower_jaw, fault: :crosses_jaws, notch: middle_notch }
+    fail Misfit { bar: :lower_jaw, fault: :crosses_jaws, notch: middle_notch }
   }
 
   var back: Notch = middle_notch, front: Notch = middle_notch
@@ -90,20 +88,20 @@ pub proof fn bands_leave_the_stroke(jaws: Linkage, tuned: Design) {
   whatever_fits_is_accepted(Linkage { design: tuned, back: jaws.back, front: jaws.front })
 }
 
-fn is_open(plan: Design, notch: Notch) -> Bool fails Refusal {
+fn is_open(plan: Design, notch: Notch) -> Bool fails Misfit {
   claim if succeeds {
     result == opens(plan, notch) and result != teeth_cross(plan, notch)
   }
 
-  claim if fails refusal { refusal.notch == notch and is_deserved(plan, refusal) }
+  claim if fails misfit { misfit.notch == notch and is_deserved(plan, misfit) }
 
   gape = match solve(plan, notch) {
     :fits(found) => found.gape()
-    :jams(refusal) => fail refusal
+    :jams(misfit) => fail misfit
   }
 
   // A gape that grows past 180° comes round to -180°.
-  if not (gape >= -90.0) { fail Refusal { bar: :lower_jaw, fault: :folds_back, notch } }
+  if not (gape >= -90.0) { fail Misfit { bar: :lower_jaw, fault: :folds_back, notch } }
   gape >= 0.0
 }
 

@@ -20,17 +20,17 @@ test "a design that fits in the middle is still refused if it jams further back"
   expect solve(plan, middle_notch) is :fits(_)
 
   // With a bend of 5°, the hanger and the cheek bar span 294.7 mm. That runs out at notch 134.
-  expect assemble(plan) fails Refusal { bar: :hanger, fault: :stretched, notch: 134 }
+  expect assemble(plan) fails Misfit { bar: :hanger, fault: :stretched, notch: 134 }
 }
 
-expect assemble(with_bar(:strut, 320)) fails Refusal { bar: :strut, fault: :cramped, .. }
-expect assemble(with_bar(:strut, 50)) fails Refusal { bar: :strut, .. }
-expect assemble(with_bar(:lower_jaw, 420)) fails Refusal { bar: :lower_jaw, fault: :hits_glass, .. }
-expect assemble(with_pivot(:snout, 1000, 165)) fails Refusal { bar: :hanger, fault: :stretched, .. }
+expect assemble(with_bar(:strut, 320)) fails Misfit { bar: :strut, fault: :cramped, .. }
+expect assemble(with_bar(:strut, 50)) fails Misfit { bar: :strut, .. }
+expect assemble(with_bar(:lower_jaw, 420)) fails Misfit { bar: :lower_jaw, fault: :hits_glass, .. }
+expect assemble(with_pivot(:snout, 1000, 165)) fails Misfit { bar: :hanger, fault: :stretched, .. }
 
 test "jaws that would be crossed in mid-stroke are refused" {
   plan = Design { ..with_bar(:hanger, 300), upper_bend: 70, lower_bend: 0 }
-  expect assemble(plan) fails Refusal { bar: :lower_jaw, fault: :crosses_jaws, .. }
+  expect assemble(plan) fails Misfit { bar: :lower_jaw, fault: :crosses_jaws, .. }
 }
 
 test "the knuckle and the heel move on smoothly, and never toward a mirror position" (
@@ -64,13 +64,13 @@ test "the stroke ends at a stop or where the teeth meet, at either end" {
 }
 
 test "a lower jaw that would open past 180° is refused, and not taken to have shut" {
-  expect assemble(with_pivot(:throat, 428, 230)) fails Refusal {
+  expect assemble(with_pivot(:throat, 428, 230)) fails Misfit {
     bar: :lower_jaw,
     fault: :folds_back,
     notch: 110,
   }
 
-  expect assemble(with_pivot(:throat, 910, 460)) fails Refusal {
+  expect assemble(with_pivot(:throat, 910, 460)) fails Misfit {
     bar: :lower_jaw,
     fault: :folds_back,
     notch: 240,
@@ -91,5 +91,5 @@ test "whichever joint would hit whichever pane, the bar that carries it is marke
     ),
   )
 
-  expect assemble(plan) fails refusal and refusal == Refusal { bar, fault: :hits_glass, notch }
+  expect assemble(plan) fails misfit and misfit == Misfit { bar, fault: :hits_glass, notch }
 }

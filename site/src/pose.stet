@@ -14,25 +14,16 @@ pub type Notch = Int where 0 <= it <= last_notch
 const back_stop_heading = 142.0
 
 // `stretched` and `cramped` are about two bars that share a joint, whose other ends are too far
-// apart or too close together. The last three are why a dragged joint can't get to the pointer.
-pub type Fault =
-  | stretched
-  | cramped
-  | mirrored
-  | hits_glass
-  | crosses_jaws
-  | folds_back
-  | too_short
-  | too_long
-  | in_line
+// apart or too close together.
+pub type Fault = stretched | cramped | hits_glass | crosses_jaws | folds_back
 
 // Why a design can't be assembled, and at which notch it first goes wrong.
-pub data Refusal { bar: Bar, fault: Fault, notch: Notch }
+pub data Misfit { bar: Bar, fault: Fault, notch: Notch }
 
 // Only `solve` can make one of these. The pins are in the order of their tables.
 pub type Pose { pivots: [Point; 5], joints: [Point; 5] }
 
-pub type Fit = fits(Pose) | jams(Refusal)
+pub type Fit = fits(Pose) | jams(Misfit)
 
 pub fn Pose.at(self, pin: Pin) -> Point {
   match pin {
@@ -82,16 +73,16 @@ pub spec fn stays_in_tank(pose: Pose) -> Bool {
 spec fn is_clear(point: Point) -> Bool { 15.0 <= point.x <= 1185.0 and 15.0 <= point.y <= 705.0 }
 
 // The bar that's named really can't meet its partner, or really has its end against the glass.
-spec fn is_at_fault(plan: Design, refusal: Refusal) -> Bool {
-  hinge = hinge_at(plan, refusal.notch)
+spec fn is_at_fault(plan: Design, misfit: Misfit) -> Bool {
+  hinge = hinge_at(plan, misfit.notch)
   if not is_clear(hinge) {
-    return refusal.bar == :swing_arm and refusal.fault == :hits_glass
+    return misfit.bar == :swing_arm and misfit.fault == :hits_glass
   }
 
   (cheek, snout, hanger) = (plan.length(:cheek), plan.place(:snout), plan.length(:hanger))
   (lever, throat, strut) = (plan.length(:lever), plan.place(:throat), plan.length(:strut))
   (knuckle, heel) = (meet(hinge, cheek, snout, hanger), meet(hinge, lever, throat, strut))
-  match (refusal.bar, refusal.fault) {
+  match (misfit.bar, misfit.fault) {
     (:hanger, :stretched | :cramped) => not geometry.meet_easily(hinge, cheek, snout, hanger)
     (:strut, :stretched | :cramped) => not geometry.meet_easily(hinge, lever, throat, strut)
     (:cheek, :hits_glass) => knuckle is some(joint) and not is_clear(joint)
@@ -109,19 +100,19 @@ pub fn solve(plan: Design, notch: Notch) -> Fit {
   claim if result is :fits(pose) { is_true_to(pose, plan) and is_unmirrored(pose) }
   claim if result is :fits(pose) { keeps_bends(pose, plan) }
   claim if result is :fits(pose) { stays_in_tank(pose) }
-  claim if result is :jams(refusal) { refusal.notch == notch and is_at_fault(plan, refusal) }
+  claim if result is :jams(misfit) { misfit.notch == notch and is_at_fault(plan, misfit) }
 
   hinge = hinge_at(plan, notch)
   if not is_in_tank(hinge) { return hits_glass(:swing_arm, notch) }
 
   proof bars_meet_at_an_angle(hinge, plan.length(:cheek), plan.place(:snout), plan.length(:hanger))
   knuckle = meet(hinge, plan.length(:cheek), plan.place(:snout), plan.length(:hanger))
-    else return misfit(plan, :hanger, :cheek, distance(hinge, plan.place(:snout)), notch)
+    else return cannot_meet(plan, :hanger, :cheek, distance(hinge, plan.place(:snout)), notch)
   if not is_in_tank(knuckle) { return hits_glass(:cheek, notch) }
 
   proof bars_meet_at_an_angle(hinge, plan.length(:lever), plan.place(:throat), plan.length(:strut))
   heel = meet(hinge, plan.length(:lever), plan.place(:throat), plan.length(:strut))
-    else return misfit(plan, :strut, :lever, distance(hinge, plan.place(:throat)), notch)
+    else return cannot_meet(plan, :strut, :lever, distance(hinge, plan.place(:throat)), notch)
   if not is_in_tank(heel) { return hits_glass(:lever, notch) }
 
   upper_tip = fuse(hinge, knuckle, F64(plan.upper_bend), plan.length(:upper_jaw))
@@ -153,9 +144,9 @@ fn is_in_tank(point: Point) -> Bool {
   glass <= point.x <= tank_width - glass and glass <= point.y <= tank_height - glass
 }
 
-fn hits_glass(bar: Bar, notch: Notch) -> Fit { :jams(Refusal { bar, fault: :hits_glass, notch }) }
+fn hits_glass(bar: Bar, notch: Notch) -> Fit { :jams(Misfit { bar, fault: :hits_glass, notch }) }
 
-fn misfit(plan: Design, bar: Bar, partner: Bar, gap: F64, notch: Notch) -> Fit {
+fn cannot_meet(plan: Design, bar: Bar, partner: Bar, gap: F64, notch: Notch) -> Fit {
   is_stretched = gap > max(plan.length(bar), plan.length(partner))
-  :jams(Refusal { bar, fault: if is_stretched { :stretched } else { :cramped }, notch })
+  :jams(Misfit { bar, fault: if is_stretched { :stretched } else { :cramped }, notch })
 }

@@ -51,7 +51,7 @@ pub view Tank(skin_percent: Int) {
           bar={bar}
           now={exhibit.now}
           is_lit={lengths.lit_bars.has(bar)}
-          is_refused={bench.refusal?.bar == bar}
+          is_refused={bench.refusal?.bar() == bar}
         />
       }
       <Pins/>

@@ -42,7 +42,7 @@ fn Model.jaws(self) -> Linkage {
 fn Model.attempt(edit self, change: Edit) -> Design? {
   @marked = []
   after = edits.apply(@jaws(), change) catch problem {
-    @marked = [problem.bar]
+    @marked = [problem.bar()]
     return none
   }
 

@@ -2,7 +2,7 @@
 import extra/undo
 import ./edits { Edit }
 import ./linkage { Linkage }
-import ./pose { Refusal }
+import ./refusals { Refusal }
 
 const steps_remembered = 1000
 

@@ -1,4 +1,5 @@
 import ./design { Design, goblin }
+import ./pose
 import ./samples { Tweak, tweaked, with_bar }
 
 type Step = attempt(Tweak) | keep | abandon | undo | redo
@@ -9,7 +10,7 @@ test "a drag is one step, and ends at the last place that fitted" {
   var shop = bench()
   shop.attempt(:resize(:hanger, 190))
   shop.attempt(:resize(:hanger, 185))
-  expect shop.attempt(:resize(:hanger, 100)) fails Refusal { bar: :hanger, .. }
+  expect shop.attempt(:resize(:hanger, 100)) fails :misfit(pose.Misfit { bar: :hanger, .. })
   shop.keep()
   expect shop.shown.design == with_bar(:hanger, 185)
   shop.undo()
@@ -65,7 +66,7 @@ test "Undo and Redo go through each of the last 1,000 steps, and no further" {
   }
 
   // Neither a refused edit nor an abandoned one pushes out the oldest step.
-  expect shop.attempt(:resize(:hanger, 100)) fails Refusal { .. }
+  expect shop.attempt(:resize(:hanger, 100)) fails :misfit(_)
   shop.keep()
   shop.attempt(:resize(:hanger, 190))
   shop.abandon()
