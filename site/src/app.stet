@@ -1,13 +1,13 @@
 import site
 import widgets/shortcuts
 import widgets/toasts
+import ./actions
 import ./caption { Caption }
-import ./commands
-import ./controls { Controls }
+import ./controls { Controls, ShareButton }
 import ./figures { Figures }
 import ./lengths { Lengths }
 import ./panel { Panel }
-import ./sharing { ShareButton }
+import ./sharing
 import ./tank { Tank }
 
 // The search for a cure may swing 3,500 designs through their strokes, and has a second to do it.
@@ -16,12 +16,11 @@ const config = site.Config { wasm: ["site/src/rescue"] }
 with sharing.Copier = sharing.BrowserCopier {}
 
 view Page() {
-  var skin_percent = 45
   var listener = shortcuts.Listener()
 
   <main
     class="dark"
-    on.keydown={if @listener.press(event, commands.all) is some(name) { commands.run(name) }}
+    on.keydown={if @listener.press(event, actions.commands) is some(id) { actions.perform(id) }}
   >
     <header>
       <hgroup>
@@ -31,8 +30,8 @@ view Page() {
       <ShareButton/>
     </header>
     <div class="stage">
-      <div class="glass"><Tank skin_percent={@skin_percent}/><Caption/></div>
-      <Controls skin_percent={edit @skin_percent}/>
+      <div class="glass"><Tank/><Caption/></div>
+      <Controls/>
       <Figures/>
     </div>
     <aside><Lengths/><Panel/></aside>

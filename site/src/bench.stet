@@ -13,7 +13,7 @@ pub const goblin_shark = Species.goblin.jaws()
 pub var shop = Workshop(goblin_shark)
 pub var refusal: Refusal? = none
 
-// What came of Make it shut, until the visitor's next action.
+// What came of Make it shut. actions.stet says which actions clear this, and which a refusal too.
 pub type Rescue = untried | cured(Cure) | incurable
 pub var last_rescue = Rescue.untried
 
@@ -21,7 +21,7 @@ pub live jaws = @shop.shown
 pub live full_snap = snap.release(@jaws, @jaws.back)
 
 pub fn attempt(change: Edit) {
-  forget_notices()
+  @refusal = none
   @shop.attempt(change) catch problem { @refusal = problem }
 }
 
@@ -30,7 +30,6 @@ pub fn start_from(first: Linkage) { @shop = Workshop(first) }
 pub fn keep() { @shop.keep() }
 
 pub fn make_it_shut() {
-  forget_notices()
   cure = rescue.find_cure(@shop.shown.design) else {
     @last_rescue = :incurable
     return
@@ -49,16 +48,10 @@ pub fn forget_notices() {
 }
 
 pub fn abandon() {
-  forget_notices()
+  @refusal = none
   @shop.abandon()
 }
 
-pub fn undo() {
-  forget_notices()
-  @shop.undo()
-}
+pub fn undo() { @shop.undo() }
 
-pub fn redo() {
-  forget_notices()
-  @shop.redo()
-}
+pub fn redo() { @shop.redo() }

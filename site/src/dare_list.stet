@@ -1,24 +1,19 @@
 // The dares, each of which puts the sponge in its place when it's chosen.
 import icons { Icon }
-import ./bench
+import ./actions
 import ./dares { Dare }
-import ./exhibit
-import ./hand
 import ./prey
-
-fn choose(dare: Dare) {
-  hand.finish()
-  bench.forget_notices()
-  exhibit.relax()
-  prey.take_on(dare)
-}
 
 pub view DareList() {
   <ol>
     for number, dare in Dare.all key dare.name {
       is_won = prey.won.has(dare)
       <li class.won={is_won}>
-        <button class="plain" aria-pressed={prey.dare == dare} on.click={choose(dare)}>
+        <button
+          class="plain"
+          aria-pressed={prey.dare == dare}
+          on.click={actions.perform(:choose_dare(dare))}
+        >
           <span class="medal">
             if is_won {
               <Icon name={icons.check}/><span class="sr-only">"Done"</span>

@@ -63,18 +63,15 @@ pub fn end_glide() {
 
 pub fn set_pace(chosen: Pace) { @pace = chosen }
 
-// Stops the jaws wherever they are.
-pub fn hold() {
-  pull_and_release.stop()
-  prey.forget_outcome()
-  @doing = :held(@notch)
-}
+// Keeps relaxed jaws wherever they are.
+pub fn hold() { @doing = :held(@notch) }
 
 // The jaws can be drawn back by hand, or eased forward to look at the whole stroke.
 pub fn pull_to(wanted: Int) {
   @doing = :held(wanted.clamp(bench.jaws.back, bench.jaws.front))
 }
 
+// Calls off any bite, and lets the jaws ease to rest.
 pub fn relax() {
   pull_and_release.stop()
   prey.forget_outcome()
@@ -96,8 +93,6 @@ pub fn release() {
 pub action pull_and_release() {
   skip if running
 
-  bench.forget_notices()
-  prey.forget_outcome()
   from = @notch
   for step in 0..=25 {
     pull_to(from + (bench.jaws.back - from) * step / 25)

@@ -1,7 +1,7 @@
 // What a full pull does, beside what it does for the goblin shark.
+import ./actions
 import ./bench
 import ./geometry { Point }
-import ./hand
 import ./rescue
 import ./snap { Snap }
 import ./svg
@@ -41,7 +41,7 @@ pub view Figures() {
           <dd class="amount">"never"</dd>
           <dd class="reason">{reason.words}</dd>
           <dd class="cure">
-            <button class="small" on.click={hand.make_it_shut()}>"Make it shut"</button>
+            <button class="small" on.click={actions.perform(:make_it_shut)}>"Make it shut"</button>
           </dd>
         } else {
           <Figure name="Shuts in" amount={mine.end().ms} usual={usual.end().ms} unit=" ms"/>

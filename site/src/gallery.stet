@@ -1,7 +1,7 @@
 // A button for each ready-made design, with a picture of its bars and its trail.
+import ./actions
 import ./bench
 import ./design { Bar }
-import ./hand
 import ./linkage
 import ./species { Species }
 import ./svg
@@ -14,7 +14,7 @@ pub view Gallery() {
         class="plain"
         aria-label={kind.label}
         aria-pressed={bench.jaws.design == species.design_of(kind)}
-        on.click={hand.choose_species(species.design_of(kind))}
+        on.click={actions.perform(:choose_species(kind))}
       >
         <Thumbnail kind={kind}/>
         <strong>{kind.label}</strong>

@@ -1,8 +1,8 @@
 // Turns gestures into changes to the exhibit. There's one at a time, in the tank or on a slider.
 import ./aim { Target }
 import ./bench
-import ./design { Design, Pin, Slider }
-import ./edits { Edit }
+import ./design { Pin, Slider }
+import ./edits
 import ./exhibit
 import ./geometry { Point }
 import ./pose
@@ -31,14 +31,10 @@ pub fn press(event: PointerEvent) {
   if @grip is not none or event.button != 0 { return }
   target = sight.target_of(event) else return
   sight.steer_focus(event, target)
-  exhibit.end_glide()
-  take_hold(:gripping(Grip {
-    target,
-    pointer: event.id,
-    from: locate(event),
-    notch: exhibit.notch,
-  }))
-
+  end_everything()
+  exhibit.hold()
+  @gesture =
+    :gripping(Grip { target, pointer: event.id, from: locate(event), notch: exhibit.notch })
   if target == :sponge { prey.pick_up(sight.sponge_place()) }
 }
 
@@ -47,13 +43,6 @@ pub fn hover(event: PointerEvent) {
 }
 
 pub fn leave_tank() { @hovered = none }
-
-fn take_hold(take next: Gesture) {
-  finish()
-  bench.forget_notices()
-  exhibit.hold()
-  @gesture = next
-}
 
 pub fn move(event: PointerEvent) {
   hover(event)
@@ -81,10 +70,18 @@ pub fn lose(event: PointerEvent) {
   if gripped_by(event) is not none { cancel() }
 }
 
-// Ends a gesture where it has got to, or a glide where it was going, so that something else can
-// begin.
-pub fn finish() {
+// Every gesture begins with this, and so does every action that takes over the jaws. It ends a
+// glide where it was going and a gesture where it has got to, clears the notices, and lets the jaws
+// ease to rest from wherever they are.
+pub fn end_everything() {
   exhibit.end_glide()
+  finish()
+  bench.forget_notices()
+  exhibit.relax()
+}
+
+// Ends a gesture where it has got to. A refusal stays, to say why it got no farther.
+fn finish() {
   if @gesture is (:gripping(_) | :tugging) { exhibit.relax() }
   prey.put_down()
   (@gesture, @reaching) = (:idle, none)
@@ -103,8 +100,10 @@ pub fn slide(slider: Slider, value: Int) {
   change = edits.for_slider(bench.jaws.design, slider, value) else return
 
   // Another finger may still be on a pin or another slider, and this attempt would replace its own.
-  if @gesture != :sliding(slider) { finish() }
+  if @gesture != :sliding(slider) { end_everything() }
   @gesture = :sliding(slider)
+
+  // Each value may change where the jaws rest, and they ease there instead of jumping.
   exhibit.relax()
   bench.attempt(change)
 }
@@ -122,7 +121,8 @@ pub fn cancel_slider(slider: Slider) {
 
 pub fn tug(notches: Int) {
   if @grip is not none { return }
-  take_hold(:tugging)
+  end_everything()
+  @gesture = :tugging
   exhibit.pull_to(exhibit.notch + notches)
 }
 
@@ -134,38 +134,6 @@ pub fn let_ring_go() {
 
 pub fn leave_ring() {
   if @gesture == :tugging { finish() }
-}
-
-// Makes an edit that isn't a drag, as one step to undo.
-fn make(change: Edit) {
-  finish()
-  exhibit.relax()
-  bench.attempt(change)
-  bench.keep()
-}
-
-pub fn choose_species(plan: Design) {
-  // The second tap of a double tap leaves the glide running.
-  if exhibit.is_gliding and plan == bench.jaws.design { return }
-
-  finish()
-  (before, notch) = (copy bench.jaws, exhibit.notch)
-  make(:load(plan))
-  if plan != before.design and not Window.matches_media("(prefers-reduced-motion: reduce)") {
-    exhibit.glide_from(before, notch)
-  }
-}
-
-pub fn make_it_shut() {
-  finish()
-  exhibit.relax()
-  bench.make_it_shut()
-}
-
-pub fn nudge(pin: Pin, shift: Point) {
-  if @grip is not none { return }
-  exhibit.end_glide()
-  make(:move(pin, exhibit.now.at(pin) + shift, exhibit.notch))
 }
 
 // A button that's let go in another window is never reported.

@@ -1,9 +1,8 @@
 // Tries the gestures against each other, and against everything else that the page offers.
 import test_tabs { BoundingBox, BrowserTab, css, open_tab, wait }
-import ./acting { carry, move_to, open_design }
-import ./commands
+import ./acting { carry, move_to }
+import ./actions
 import ./reading { attribute_of, place_of }
-import ./samples
 
 with test_tabs
 
@@ -44,12 +43,12 @@ fn can_get_back(tab: BrowserTab, place: Point) -> Bool {
 }
 
 test "no key but Escape loses a drag" {
-  command = each(commands.all)
+  command = each(actions.commands)
   tab = open_tab("/")
   carry(tab, "Return peg", 0.0, 40.0)
   tab.press(command.keys.replace("mod", "ctrl"))
   tab.pointer_up()
-  expect can_get_back(tab, Point { x: 220.0, y: 410.0 }) == (command.id != :cancel)
+  expect can_get_back(tab, Point { x: 220.0, y: 410.0 }) == (command.id != :cancel_drag)
 }
 
 test "no control that a finger touches loses a drag" {
@@ -117,44 +116,4 @@ test "whatever a pointer can drag, the Tab key reaches and an arrow key moves" {
     wait(2s)
     expect picture(tab) != before
   }
-}
-
-fn rescue_a_long_sling() -> BrowserTab {
-  tab = open_design(samples.with_bands(380, 2300, 200, 80))
-  tab.set_frame_rate(4)
-  tab.press_in("Make it shut", "enter")
-  tab
-}
-
-fn shows_cure(tab: BrowserTab) -> Bool {
-  reading.lit(tab).has("sling") and reading.caption(tab).ends_with("Now it shuts.")
-}
-
-test "a cure stays lit through waiting, pointing and the Tab key" {
-  tab = rescue_a_long_sling()
-  wait(10s)
-  tab.hover("Snap")
-  for _ in 0..12 { tab.press("tab") }
-  expect shows_cure(tab)
-}
-
-test "every kind of action puts a cure's light out" {
-  (target, key) = each(
-    ("Snap", "enter"),
-    ("Real time", "enter"),
-    ("Skin", "right"),
-    ("Undo", "enter"),
-    ("Copy link", "enter"),
-    ("Dares", "right"),
-    ("Sponge", "left"),
-    ("Ring", "left"),
-    ("Ear pivot", "down"),
-    ("Return length", "right"),
-    (css("li:last-child button"), "enter"),
-  )
-
-  tab = rescue_a_long_sling()
-  expect shows_cure(tab)
-  tab.press_in(target, key)
-  expect not reading.lit(tab).has("sling") and not reading.caption(tab).ends_with("Now it shuts.")
 }

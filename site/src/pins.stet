@@ -1,4 +1,5 @@
 // The pivots and joints, which can be dragged or moved with the arrow keys.
+import ./actions
 import ./bench
 import ./design { Pin }
 import ./exhibit
@@ -29,7 +30,7 @@ view Handle(pin: Pin) {
     role="application"
     aria-label={pin.label()}
     aria-description="Move it with the arrow keys."
-    on.keydown={if arrow(event) is some(shift) { hand.nudge(pin, shift) }}
+    on.keydown={if arrow(event) is some(shift) { actions.perform(:nudge_pin(pin, shift)) }}
   >
     <circle class="target" r="26"/>
     if pin is :pivot(_) {

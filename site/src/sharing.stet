@@ -1,6 +1,5 @@
 // The address holds the design, so a reload keeps it and a link passes it on.
 import browser
-import icons { Icon }
 import router
 import widgets/toasts
 import ./bench
@@ -65,10 +64,9 @@ pub BrowserCopier is Copier {
   }
 }
 
-action copy_link() {
+pub action copy_link() {
   skip if running
 
-  bench.forget_rescue()
   page_address = window.location.origin + window.location.pathname
   link = "{page_address}?jaws={recipe.write(bench.jaws.design)}"
   if await Copier.write(link) is :copied {
@@ -76,10 +74,4 @@ action copy_link() {
   } else {
     toasts.show("This browser wouldn’t copy it. The link is in the address bar.", kind: :warning)
   }
-}
-
-pub view ShareButton() {
-  <button class="ghost" style.margin-inline-start="auto" style.flex="none" on.click={copy_link()}>
-    <Icon name={icons.link}/>"Copy link"
-  </button>
 }

@@ -1,5 +1,5 @@
 // The picture of the sponge.
-import ./bench
+import ./actions
 import ./bite { sponge_radius }
 import ./exhibit
 import ./geometry { Point }
@@ -32,11 +32,6 @@ fn carried(seat: bite.Seat) -> Look {
   }
 }
 
-fn nudge(shift: Point) {
-  bench.forget_rescue()
-  prey.nudge(shift)
-}
-
 pub view Sponge() {
   <g
     class="sponge"
@@ -48,7 +43,7 @@ pub view Sponge() {
     role="application"
     aria-label="Sponge"
     aria-description="Move it with the arrow keys."
-    on.keydown={if pins.arrow(event) is some(shift) { nudge(shift) }}
+    on.keydown={if pins.arrow(event) is some(shift) { actions.perform(:nudge_sponge(shift)) }}
   >
     <circle class="target" r="44"/>
     <g class="body">

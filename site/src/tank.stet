@@ -1,6 +1,7 @@
 // The picture of the whole model.
 import ./bench
 import ./design { Band, Bar }
+import ./display
 import ./exhibit
 import ./hand
 import ./lengths
@@ -13,8 +14,8 @@ import ./sponge { Sponge }
 import ./trail { Trail }
 import ./water { Water }
 
-pub view Tank(skin_percent: Int) {
-  skin_opacity = F64(skin_percent) / 100.0
+pub view Tank() {
+  skin_opacity = F64(display.skin_percent) / 100.0
   has_mark = bench.refusal is not none or bench.last_rescue is :cured(_)
 
   // Only the tank acts on the pointer, and sight.stet finds what it's on from the drawing.
