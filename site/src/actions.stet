@@ -78,7 +78,7 @@ pub fn perform(action: Action) {
 fn is_ignored(action: Action) -> Bool {
   match action {
     :snap => exhibit.pull_and_release.running
-    :choose_species(kind) => exhibit.is_gliding and design_of(kind) == bench.jaws.design
+    :choose_species(kind) => exhibit.is_gliding and design_of(kind) == bench.built_jaws.design
     :copy_link => sharing.copy_link.running
     :nudge_pin(_, _) => hand.holding is not none
     else => false
@@ -92,9 +92,9 @@ fn make(change: Edit) {
 }
 
 fn choose_species(kind: Species) {
-  (before, notch) = (copy bench.jaws, exhibit.notch)
+  (before, notch) = (copy bench.built_jaws, exhibit.notch)
   make(:load(design_of(kind)))
-  if bench.jaws != before and not Window.matches_media("(prefers-reduced-motion: reduce)") {
+  if bench.built_jaws != before and not Window.matches_media("(prefers-reduced-motion: reduce)") {
     exhibit.glide_from(before, notch)
   }
 }

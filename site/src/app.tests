@@ -19,7 +19,7 @@ test "each band runs from its peg to the hinge, and the sling goes slack in a bi
   tab = open_tab("/")
   expect tab.attribute(css("[data-band=sling]"), "transform")
     == "translate(830.00,200.00) rotate(148.79)"
-  expect tab.attribute(css("[data-band=recoil]"), "transform")
+  expect tab.attribute(css("[data-band=return_band]"), "transform")
     == "translate(220.00,370.00) rotate(-0.85)"
   expect tab.count(css(".slack")) == 0
   tab.click("Snap")

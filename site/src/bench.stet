@@ -17,8 +17,10 @@ pub var refusal: Refusal? = none
 pub type Rescue = untried | cured(Cure) | incurable
 pub var last_rescue = Rescue.untried
 
-pub live jaws = @shop.shown
-pub live full_snap = snap.release(@jaws, @jaws.back)
+// The jaws that edits, bites, figures and links go by, and what a full pull does with them. To draw
+// them, use `exhibit.pictured_jaws`, which take half a second to follow a chosen species.
+pub live built_jaws = @shop.shown
+pub live full_snap = snap.release(@built_jaws, @built_jaws.back)
 
 pub fn attempt(change: Edit) {
   @refusal = none

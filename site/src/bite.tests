@@ -13,7 +13,7 @@ fn try_for(x: F64, y: F64, from: Int = 0) -> Outcome {
 
 test "a sponge in the path of the mouth is carried up between the teeth" {
   :caught(_, seat) = try_for(905.0, 430.0) else panic("it should be caught")
-  shut = assemble(design.goblin).pose(pose.last_notch)
+  shut = assemble(design.goblin).pose(pose.front_stop)
   expect distance_to_segment(seat.place(shut), shut.joint(:hinge), shut.joint(:lower_tip)) < 2.0
 }
 

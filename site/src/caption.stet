@@ -15,7 +15,7 @@ pub view Caption() {
       "{cure.slider.label()}: {cure.from} → {cure.to} mm. Now it shuts."
     } else if bench.last_rescue is :incurable {
       "No one length makes these jaws shut. Try Undo."
-    } else if exhibit.rest == bench.jaws.back {
+    } else if exhibit.rest == bench.built_jaws.back {
       "The sling isn’t pulling the jaws forward. Shorten it, or drag its green peg toward the snout."
     } else if exhibit.doing is :flying(_, _) {
       "Snap!"

@@ -64,15 +64,15 @@ pub fn Bar.partner(self) -> Bar? {
 
 pub table Band | peg: Pivot  | joint: Joint {
   sling        | :sling_peg  | :hinge
-  recoil       | :return_peg | :hinge
+  return_band  | :return_peg | :hinge
 }
 
 // What can be tuned, in the order of the sliders. A band pulls only when it's past its length.
-pub table Knob    | label: Str        | band: Band | unit: Str | least: Int | most: Int | step: Int {
-  sling_length    | "Sling length"    | :sling     | "mm"      | 100        | 500       | 1
-  sling_strength  | "Sling strength"  | :sling     | "N/m"     | 500        | 6000      | 100
-  return_length   | "Return length"   | :recoil    | "mm"      | 100        | 500       | 1
-  return_strength | "Return strength" | :recoil    | "N/m"     | 0          | 1000      | 20
+pub table Knob    | label: Str        | band: Band   | unit: Str | least: Int | most: Int | step: Int {
+  sling_length    | "Sling length"    | :sling       | "mm"      | 100        | 500       | 1
+  sling_strength  | "Sling strength"  | :sling       | "N/m"     | 500        | 6000      | 100
+  return_length   | "Return length"   | :return_band | "mm"      | 100        | 500       | 1
+  return_strength | "Return strength" | :return_band | "N/m"     | 0          | 1000      | 20
 }
 
 pub type Slack = Int where 100 <= it <= 500

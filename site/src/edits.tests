@@ -65,7 +65,7 @@ test "a pivot that's moved too far is blamed on its own bar" {
 
 test "bars needn't reach past the point where the teeth meet" {
   after = moved(:pivot(:throat), 360.0, 460.0)
-  expect after.shuts() and pose.solve(after.design, pose.last_notch) is :jams(_)
+  expect after.shuts() and pose.solve(after.design, pose.front_stop) is :jams(_)
 }
 
 test "a fold, a crossing, a knock on the glass and a jam are each put into words" {

@@ -15,14 +15,13 @@ pub var pace = Pace.slow
 var gliding: Glide? = none
 pub live is_gliding = @gliding is not none
 
-// The jaws that are drawn, and what a full pull would do with them.
-pub live jaws: Linkage = if @gliding is some(way) { way.jaws } else { bench.jaws }
-pub live full_snap = if @is_gliding { snap.release(@jaws, @jaws.back) } else { bench.full_snap }
+// The jaws for the picture and the sliders to show. Everything else goes by `bench.built_jaws`.
+pub live pictured_jaws: Linkage = if @gliding is some(way) { way.jaws } else { bench.built_jaws }
 
-pub live rest = bands.resting_notch(bench.jaws)
+pub live rest = bands.resting_notch(bench.built_jaws)
 live wanted_notch = @gliding?.notch() else @doing.notch(@rest)
-pub live notch: pose.Notch = @wanted_notch.clamp(@jaws.back, @jaws.front)
-pub live now = @jaws.pose(@notch)
+pub live notch: pose.Notch = @wanted_notch.clamp(@pictured_jaws.back, @pictured_jaws.front)
+pub live now = @pictured_jaws.pose(@notch)
 
 task animate {
   run while @doing.is_animated()
@@ -41,12 +40,12 @@ task animate {
 
 // Glides to the bench's jaws, from these at this notch. It goes by the clock and not by the frames,
 // so it's over in time however few there are.
-pub action glide_from(before: Linkage, first_notch: pose.Notch) {
+pub action glide_from(before: Linkage, starting_notch: pose.Notch) {
   restart if running
 
   started = Clock.monotonic()
   @doing = :resting
-  @gliding = Glide(before, first_notch, bench.jaws)
+  @gliding = Glide(before, starting_notch, bench.built_jaws)
   loop {
     _ = await Window.next_frame()
     ms = glide.Elapsed.of((Clock.monotonic() - started).ms()) else break
@@ -68,7 +67,7 @@ pub fn hold() { @doing = :held(@notch) }
 
 // The jaws can be drawn back by hand, or eased forward to look at the whole stroke.
 pub fn pull_to(wanted: Int) {
-  @doing = :held(wanted.clamp(bench.jaws.back, bench.jaws.front))
+  @doing = :held(wanted.clamp(bench.built_jaws.back, bench.built_jaws.front))
 }
 
 // Calls off any bite, and lets the jaws ease to rest.
@@ -84,7 +83,7 @@ pub fn release() {
     return
   }
 
-  flight = snap.release(bench.jaws, @notch)
+  flight = snap.release(bench.built_jaws, @notch)
   prey.snap_at(flight)
   @doing = :flying(Frozen.of(flight), 0.0)
 }
@@ -95,7 +94,7 @@ pub action pull_and_release() {
 
   from = @notch
   for step in 0..=25 {
-    pull_to(from + (bench.jaws.back - from) * step / 25)
+    pull_to(from + (bench.built_jaws.back - from) * step / 25)
     await sleep(16ms)
   }
 

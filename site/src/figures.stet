@@ -36,7 +36,7 @@ pub view Figures() {
       </div>
       // This takes the focus when its button goes.
       <div class="shutting" tabindex="-1">
-        if rescue.diagnose(bench.jaws, mine) is some(reason) {
+        if rescue.diagnose(bench.built_jaws, mine) is some(reason) {
           <dt>"Shuts"</dt>
           <dd class="amount">"never"</dd>
           <dd class="reason">{reason.words}</dd>

@@ -13,7 +13,7 @@ pub view Gallery() {
       <button
         class="plain"
         aria-label={kind.label}
-        aria-pressed={bench.jaws.design == species.design_of(kind)}
+        aria-pressed={bench.built_jaws.design == species.design_of(kind)}
         on.click={actions.perform(:choose_species(kind))}
       >
         <Thumbnail kind={kind}/>

@@ -11,8 +11,8 @@ pub type Elapsed = Int where 0 <= it <= length_ms
 pub type Glide {
   from: Design,
   to: Linkage,
-  first_notch: Notch,
-  last_notch: Notch,
+  starting_notch: Notch,
+  resting_notch: Notch,
   pub readonly jaws: Linkage,
   pub readonly ms: Elapsed,
 }
@@ -48,11 +48,11 @@ spec fn is_between(from: Int, value: Int, to: Int) -> Bool {
 pub fn Glide.new(from: Linkage, notch: Notch, to: Linkage) -> Glide {
   claim identical(result.jaws, from) and identical(result.to, to)
 
-  last_notch = bands.resting_notch(to)
-  Glide { from: from.design, to, first_notch: notch, last_notch, jaws: from, ms: 0 }
+  resting_notch = bands.resting_notch(to)
+  Glide { from: from.design, to, starting_notch: notch, resting_notch, jaws: from, ms: 0 }
 }
 
-pub fn Glide.notch(self) -> Int { partway(@first_notch, @last_notch, @ms) }
+pub fn Glide.notch(self) -> Int { partway(@starting_notch, @resting_notch, @ms) }
 
 // A design that's between two that fit may not fit itself. Then each part moves on if it can, and
 // the others wait.

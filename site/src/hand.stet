@@ -97,7 +97,7 @@ pub fn cancel() {
 }
 
 pub fn slide(slider: Slider, value: Int) {
-  change = edits.for_slider(bench.jaws.design, slider, value) else return
+  change = edits.for_slider(bench.built_jaws.design, slider, value) else return
 
   // Another finger may still be on a pin or another slider, and this attempt would replace its own.
   if @gesture != :sliding(slider) { end_everything() }

@@ -53,7 +53,7 @@ view Row(
   is_held: Bool = false,
   is_refused: Bool = false,
 ) {
-  setting = exhibit.jaws.design.setting(slider)
+  setting = exhibit.pictured_jaws.design.setting(slider)
 
   <label
     class.pointed={is_lit(slider) or is_held}

@@ -88,10 +88,10 @@ test "a band's slider goes to either end, lights up its band, and changes nothin
     ("Sling length", "sling", 500, with_bands(500, 2300, 200, 80)),
     ("Sling strength", "sling", 500, with_bands(313, 500, 200, 80)),
     ("Sling strength", "sling", 6000, with_bands(313, 6000, 200, 80)),
-    ("Return length", "recoil", 100, with_bands(313, 2300, 100, 80)),
-    ("Return length", "recoil", 500, with_bands(313, 2300, 500, 80)),
-    ("Return strength", "recoil", 0, with_bands(313, 2300, 200, 0)),
-    ("Return strength", "recoil", 1000, with_bands(313, 2300, 200, 1000)),
+    ("Return length", "return_band", 100, with_bands(313, 2300, 100, 80)),
+    ("Return length", "return_band", 500, with_bands(313, 2300, 500, 80)),
+    ("Return strength", "return_band", 0, with_bands(313, 2300, 200, 0)),
+    ("Return strength", "return_band", 1000, with_bands(313, 2300, 200, 1000)),
   )
 
   tab = open_tab("/")

@@ -1,6 +1,6 @@
 // A design that has been swung through its whole stroke, and found to fit.
 import ./design { Design }
-import ./pose { Misfit, Notch, Pose, last_notch, solve }
+import ./pose { Misfit, Notch, Pose, front_stop, solve }
 
 // The mouth has to be open here, and the stroke runs both ways from it.
 pub const middle_notch = 240
@@ -15,7 +15,7 @@ pub type Linkage {
   claim every notch in @back..=@front { opens(@design, notch) }
   // It's never cut short: each end is a stop, or else where the teeth meet.
   claim @back == 0 or teeth_cross(@design, @back - 1)
-  claim @front == last_notch or teeth_cross(@design, @front + 1)
+  claim @front == front_stop or teeth_cross(@design, @front + 1)
 
 spec fn opens(plan: Design, notch: Notch) -> Bool {
   opaque
@@ -66,7 +66,7 @@ pub fn assemble(plan: Design) -> Linkage fails Misfit {
 
   var back: Notch = middle_notch, front: Notch = middle_notch
   while back > 0 and is_open(plan, back - 1) { back -= 1 }
-  while front < last_notch and is_open(plan, front + 1) { front += 1 }
+  while front < front_stop and is_open(plan, front + 1) { front += 1 }
 
   Linkage { design: plan, back, front }
 }
@@ -122,9 +122,9 @@ pub fn Linkage.pose(self, notch: Int) -> Pose {
 
 // Whether the teeth meet before the swing arm reaches its front stop.
 pub fn Linkage.shuts(self) -> Bool {
-  claim result == any notch in middle_notch..=last_notch {
+  claim result == any notch in middle_notch..=front_stop {
     is_reached(@design, notch) and teeth_cross(@design, notch)
   }
 
-  @front < last_notch
+  @front < front_stop
 }

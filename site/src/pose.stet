@@ -9,8 +9,8 @@ pub const tank_height = 720.0
 const glass = 15.0
 
 // The swing arm turns in quarter degrees, from its back stop at notch 0 to its front stop.
-pub const last_notch = 440
-pub type Notch = Int where 0 <= it <= last_notch
+pub const front_stop = 440
+pub type Notch = Int where 0 <= it <= front_stop
 const back_stop_heading = 142.0
 
 // `stretched` and `cramped` are about two bars that share a joint, whose other ends are too far

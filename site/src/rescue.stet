@@ -12,7 +12,7 @@ pub table Reason | words: Str {
 
 // Why the snap from a full pull doesn't shut these jaws. It's none if it does.
 pub fn diagnose(jaws: Linkage, full_snap: Snap) -> Reason? {
-  spec is_at_stop = jaws.front == pose.last_notch
+  spec is_at_stop = jaws.front == pose.front_stop
   spec has_moved = full_snap.end().notch != full_snap.start().notch
 
   claim (result is none) == full_snap.shuts

@@ -15,7 +15,8 @@ fn press_key(event: KeyEvent) {
 }
 
 pub view Ring() {
-  (place, stop, home) = (on_rail(exhibit.notch), on_rail(bench.jaws.back), on_rail(exhibit.rest))
+  (place, stop, home) =
+    (on_rail(exhibit.notch), on_rail(bench.built_jaws.back), on_rail(exhibit.rest))
 
   <g class="pull" class.away={exhibit.doing is (:flying(_, _) | :clenched(_, _))}>
     <polyline class="rail" points={svg.points([stop, home])}/>

@@ -68,7 +68,7 @@ pub action copy_link() {
   skip if running
 
   page_address = window.location.origin + window.location.pathname
-  link = "{page_address}?jaws={recipe.write(bench.jaws.design)}"
+  link = "{page_address}?jaws={recipe.write(bench.built_jaws.design)}"
   if await Copier.write(link) is :copied {
     toasts.show("Copied a link to these jaws.", kind: :success)
   } else {

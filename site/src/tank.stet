@@ -36,13 +36,13 @@ pub view Tank() {
     <Trail/>
     <Ring/>
     <Sponge/>
-    <skeleton.Teeth plan={exhibit.jaws.design} now={exhibit.now}/>
+    <skeleton.Teeth plan={exhibit.pictured_jaws.design} now={exhibit.now}/>
     // The works fade away as the skin over them turns solid, unless there's a mark on them to see.
     <g class="works" opacity={if has_mark { 1.0 } else { min(2.05 - 2.0 * skin_opacity, 1.0) }}>
       for band in Band.all {
         <skeleton.Ligament
           band={band}
-          tuning={exhibit.jaws.design.bands}
+          tuning={exhibit.pictured_jaws.design.bands}
           now={exhibit.now}
           is_lit={lengths.lit_bands.has(band)}
         />

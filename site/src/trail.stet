@@ -16,6 +16,13 @@ const jawline: List<Joint> = [:upper_tip, :knuckle, :hinge, :lower_tip]
 const ms_between_dots = 10.0
 const ms_between_ghosts = 20.0
 
+// The full pull that the dots are for. In a glide, it's that of the jaws which are on their way.
+live dotted_snap = if exhibit.is_gliding {
+  snap.release(exhibit.pictured_jaws, exhibit.pictured_jaws.back)
+} else {
+  bench.full_snap
+}
+
 // Where a joint goes over the whole stroke.
 pub fn path_of(jaws: Linkage, joint: Joint) -> Text {
   var places = List<Point>()
@@ -42,14 +49,14 @@ pub view Trail() {
 }
 
 view Track(tip: Joint) {
-  live path = path_of(exhibit.jaws, tip)
+  live path = path_of(exhibit.pictured_jaws, tip)
 
-  if exhibit.jaws != bench.goblin_shark {
+  if exhibit.pictured_jaws != bench.goblin_shark {
     <polyline class="natural {tip.name}" points={path_of(bench.goblin_shark, tip)}/>
   }
   <polyline class="glow" points={@path}/>
   <polyline class="path {tip.name}" points={@path}/>
-  for i, flash in strobe(exhibit.full_snap, ms_between_dots, F64.infinity()) key i {
+  for i, flash in strobe(@dotted_snap, ms_between_dots, F64.infinity()) key i {
     <circle class="flash {tip.name}" r="3.5" transform={svg.moved_to(flash.joint(tip))}/>
   }
 }
