@@ -5,8 +5,8 @@ import ./actions
 import ./caption { Caption }
 import ./controls { Controls, ShareButton }
 import ./figures { Figures }
-import ./lengths { Lengths }
 import ./panel { Panel }
+import ./setting_list { SettingList }
 import ./sharing
 import ./tank { Tank }
 
@@ -34,7 +34,7 @@ view Page() {
       <Controls/>
       <Figures/>
     </div>
-    <aside><Lengths/><Panel/></aside>
+    <aside><SettingList/><Panel/></aside>
     <toasts.ToastList/>
   </main>
 }

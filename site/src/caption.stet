@@ -12,7 +12,7 @@ pub view Caption() {
       <strong>"That won’t fit. "</strong>
       {refusals.explain(refusal)}
     } else if bench.last_rescue is :cured(cure) {
-      "{cure.slider.label()}: {cure.from} → {cure.to} mm. Now it shuts."
+      "{cure.setting.label()}: {cure.from} → {cure.to} mm. Now it shuts."
     } else if bench.last_rescue is :incurable {
       "No one length makes these jaws shut. Try Undo."
     } else if exhibit.rest == bench.built_jaws.back {

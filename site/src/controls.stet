@@ -5,7 +5,7 @@ import ./bench
 import ./display
 import ./exhibit
 import ./motion { Pace }
-import ./range { Range }
+import ./slider { Slider }
 
 pub view Controls() {
   <div class="controls">
@@ -21,10 +21,10 @@ pub view Controls() {
     </div>
     <label>
       "Skin"
-      <Range
+      <Slider
         min="0"
         max="100"
-        setting={display.skin_percent}
+        current={display.skin_percent}
         on.slide={actions.perform(:set_skin(value))}
         on.cancel={display.set_skin(value)}
       />

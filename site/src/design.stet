@@ -68,11 +68,11 @@ pub table Band | peg: Pivot  | joint: Joint {
 }
 
 // What can be tuned, in the order of the sliders. A band pulls only when it's past its length.
-pub table Knob    | label: Str        | band: Band   | unit: Str | least: Int | most: Int | step: Int {
-  sling_length    | "Sling length"    | :sling       | "mm"      | 100        | 500       | 1
-  sling_strength  | "Sling strength"  | :sling       | "N/m"     | 500        | 6000      | 100
-  return_length   | "Return length"   | :return_band | "mm"      | 100        | 500       | 1
-  return_strength | "Return strength" | :return_band | "N/m"     | 0          | 1000      | 20
+pub table BandSetting | label: Str        | band: Band   | unit: Str | least: Int | most: Int | step: Int {
+  sling_length        | "Sling length"    | :sling       | "mm"      | 100        | 500       | 1
+  sling_strength      | "Sling strength"  | :sling       | "N/m"     | 500        | 6000      | 100
+  return_length       | "Return length"   | :return_band | "mm"      | 100        | 500       | 1
+  return_strength     | "Return strength" | :return_band | "N/m"     | 0          | 1000      | 20
 }
 
 pub type Slack = Int where 100 <= it <= 500
@@ -93,8 +93,8 @@ pub const usual_bands = Tuning {
   return_strength: 80,
 }
 
-pub fn Tuning.get(self, knob: Knob) -> Int {
-  match knob {
+pub fn Tuning.get(self, setting: BandSetting) -> Int {
+  match setting {
     :sling_length => @sling_length
     :sling_strength => @sling_strength
     :return_length => @return_length
@@ -102,17 +102,17 @@ pub fn Tuning.get(self, knob: Knob) -> Int {
   }
 }
 
-// It's none for a value that the knob's slider can't give.
-pub fn Tuning.turned(self, knob: Knob, value: Int) -> Tuning? {
+// It's none for a value that the setting's slider can't give.
+pub fn Tuning.with_value(self, setting: BandSetting, value: Int) -> Tuning? {
   claim (result is not none)
-    == (knob.least <= value <= knob.most and (value - knob.least) % knob.step == 0)
+    == (setting.least <= value <= setting.most and (value - setting.least) % setting.step == 0)
   claim if result is some(after) {
-    every other: Knob {
-      after.get(other) == if other == knob { value } else { @get(other) }
+    every other: BandSetting {
+      after.get(other) == if other == setting { value } else { @get(other) }
     }
   }
 
-  match knob {
+  match setting {
     :sling_length => Tuning { ..self, sling_length: try Slack.of(value) }
     :sling_strength => Tuning { ..self, sling_strength: try SlingStrength.of(value) }
     :return_length => Tuning { ..self, return_length: try Slack.of(value) }
@@ -160,19 +160,20 @@ pub fn Design.place(self, pivot: Pivot) -> Point {
 
 pub fn Design.length(self, bar: Bar) -> F64 { F64(@bars[Int(bar)]) }
 
-pub type Slider = bar(Bar) | knob(Knob)
+// A number in a design that the visitor sets with a slider. A bar's is its length.
+pub type Setting = bar(Bar) | band(BandSetting)
 
-pub fn Slider.label(self) -> Text {
+pub fn Setting.label(self) -> Text {
   match self {
     :bar(bar) => bar.label
-    :knob(knob) => knob.label
+    :band(setting) => setting.label
   }
 }
 
-pub fn Design.setting(self, slider: Slider) -> Int {
-  match slider {
+pub fn Design.value_of(self, setting: Setting) -> Int {
+  match setting {
     :bar(bar) => @bars[Int(bar)]
-    :knob(knob) => @bands.get(knob)
+    :band(band_setting) => @bands.get(band_setting)
   }
 }
 

@@ -1,5 +1,5 @@
 // The changes that a visitor can ask for, each of which is made in full or else refused.
-import ./design { Bar, Design, Length, Pin, Pivot, Slider, Spot, Tuning }
+import ./design { Bar, Design, Length, Pin, Pivot, Setting, Spot, Tuning }
 import ./geometry { Point, distance, sidedness }
 import ./joints
 import ./linkage { Linkage, assemble }
@@ -13,11 +13,11 @@ pub type Edit =
   | tune(Tuning)
   | load(Design)
 
-// The edit that puts a slider at a value. It's none for a value that the slider can't give.
-pub fn for_slider(plan: Design, slider: Slider, value: Int) -> Edit? {
-  match slider {
+// The edit that gives a setting a value. It's none for a value that its slider can't give.
+pub fn for_setting(plan: Design, setting: Setting, value: Int) -> Edit? {
+  match setting {
     :bar(bar) => :resize(bar, try Length.of(value))
-    :knob(knob) => :tune(try plan.bands.turned(knob, value))
+    :band(band_setting) => :tune(try plan.bands.with_value(band_setting, value))
   }
 }
 

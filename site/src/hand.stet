@@ -1,7 +1,7 @@
 // Turns gestures into changes to the exhibit. There's one at a time, in the tank or on a slider.
 import ./aim { Target }
 import ./bench
-import ./design { Pin, Slider }
+import ./design { Pin, Setting }
 import ./edits
 import ./exhibit
 import ./geometry { Point }
@@ -13,7 +13,7 @@ import ./sight { locate }
 data Grip { target: Target, pointer: Int, from: Point, notch: pose.Notch }
 
 // `tugging` is holding the ring with the keys.
-type Gesture = idle | gripping(Grip) | sliding(Slider) | tugging
+type Gesture = idle | gripping(Grip) | sliding(Setting) | tugging
 
 var gesture = Gesture.idle
 live grip: Grip? = if @gesture is :gripping(held) { held } else { none }
@@ -96,12 +96,12 @@ pub fn cancel() {
   finish()
 }
 
-pub fn slide(slider: Slider, value: Int) {
-  change = edits.for_slider(bench.built_jaws.design, slider, value) else return
+pub fn slide(setting: Setting, value: Int) {
+  change = edits.for_setting(bench.built_jaws.design, setting, value) else return
 
   // Another finger may still be on a pin or another slider, and this attempt would replace its own.
-  if @gesture != :sliding(slider) { end_everything() }
-  @gesture = :sliding(slider)
+  if @gesture != :sliding(setting) { end_everything() }
+  @gesture = :sliding(setting)
 
   // Each value may change where the jaws rest, and they ease there instead of jumping.
   exhibit.relax()
@@ -109,12 +109,12 @@ pub fn slide(slider: Slider, value: Int) {
 }
 
 // Another finger may have begun a gesture since this slider last moved, and that one goes on.
-pub fn leave_slider(slider: Slider) {
-  if @gesture == :sliding(slider) { finish() }
+pub fn leave_slider(setting: Setting) {
+  if @gesture == :sliding(setting) { finish() }
 }
 
-pub fn cancel_slider(slider: Slider) {
-  if @gesture != :sliding(slider) { return }
+pub fn cancel_slider(setting: Setting) {
+  if @gesture != :sliding(setting) { return }
   bench.abandon()
   finish()
 }

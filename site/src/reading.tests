@@ -1,6 +1,6 @@
 // Helps the page tests to read the page back. Nothing here changes it.
 import test_tabs { BrowserTab, css, role }
-import ./design { Bar, Design, Knob, Pivot, Spot }
+import ./design { BandSetting, Bar, Design, Pivot, Spot }
 import ./geometry { Point, distance }
 
 pub fn read_point(text: Str) -> Point {
@@ -92,9 +92,9 @@ pub fn drawn_design(tab: BrowserTab) -> Design {
   for i, span in spans { plan.bars[i] = whole(span.length()) }
   plan.upper_bend = whole(angle(spans[Int(Bar.cheek)], spans[Int(Bar.upper_jaw)]))
   plan.lower_bend = whole(angle(spans[Int(Bar.lever)] * -1.0, spans[Int(Bar.lower_jaw)]))
-  for knob in Knob.all {
-    value = tab.value(slider(knob.label)).to_int() else panic("that isn't a number")
-    plan.bands = plan.bands.turned(knob, value) else panic("a slider is off its scale")
+  for setting in BandSetting.all {
+    value = tab.value(slider(setting.label)).to_int() else panic("that isn't a number")
+    plan.bands = plan.bands.with_value(setting, value) else panic("a slider is off its scale")
   }
 
   plan

@@ -1,12 +1,12 @@
 // A design written as 23 numbers with dashes between them, to go in a link.
-import ./design { Across, Bend, Design, Down, Knob, Length, Spot }
+import ./design { Across, BandSetting, Bend, Design, Down, Length, Spot }
 
 pub fn write(plan: Design) -> Text {
   var numbers = List<Int>()
   for spot in plan.pivots { numbers.extend([Int(spot.x), Int(spot.y)]) }
   for length in plan.bars { numbers.push(length) }
   numbers.extend([Int(plan.upper_bend), Int(plan.lower_bend)])
-  for knob in Knob.all { numbers.push(plan.bands.get(knob)) }
+  for setting in BandSetting.all { numbers.push(plan.bands.get(setting)) }
   numbers.map(number => "{number}").join("-")
 }
 
@@ -25,6 +25,9 @@ pub fn parse(text: Str) -> Design? {
   for i in 0..7 { plan.bars[i] = try Length.of(numbers[10 + i]) }
   plan.upper_bend = try Bend.of(numbers[17])
   plan.lower_bend = try Bend.of(numbers[18])
-  for i, value in numbers[19..] { plan.bands = try plan.bands.turned(Knob.all[i], value) }
+  for i, value in numbers[19..] {
+    plan.bands = try plan.bands.with_value(BandSetting.all[i], value)
+  }
+
   plan
 }

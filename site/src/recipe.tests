@@ -20,7 +20,7 @@ test "the bands are read to the ends of their sliders" {
     each(("-100-500-500-1000", [100, 500, 500, 1000]), ("-500-6000-100-0", [500, 6000, 100, 0]))
 
   plan = parse(old_recipe + ending) else panic("it should be read")
-  expect Knob.all.map(knob => plan.bands.get(knob)) == bands
+  expect BandSetting.all.map(setting => plan.bands.get(setting)) == bands
 }
 
 test "a value that a band's slider can't give isn't read" {

@@ -1,5 +1,5 @@
 // Why a bite won't shut, and the smallest change of one length that makes it.
-import ./design { Bar, Design, Knob, Length, Slider }
+import ./design { BandSetting, Bar, Design, Length, Setting }
 import ./linkage { Linkage, assemble }
 import ./pose
 import ./snap { Snap }
@@ -27,80 +27,83 @@ pub fn diagnose(jaws: Linkage, full_snap: Snap) -> Reason? {
 }
 
 // The nine lengths, in the order of their sliders.
-const lengths: List<Slider> =
-  Bar.all.map(bar => Slider.bar(bar)) + [Slider.knob(:sling_length), Slider.knob(:return_length)]
+const lengths: List<Setting> =
+  Bar.all.map(bar => Setting.bar(bar)) + [Setting.band(:sling_length), Setting.band(:return_length)]
 
 // No two places on a length's slider are farther apart than this.
 const farthest_mm = 400
 
-pub data Cure { slider: Slider, from: Int, to: Int, design: Design }
+pub data Cure { setting: Setting, from: Int, to: Int, design: Design }
 
 // Lengths that don't fit may lie between those that do, so each is tried, from the nearest outward.
 export fn find_cure(plan: Design) -> Cure? {
   claim if result is some(cure) {
-    is_a_cure(plan, cure.slider, cure.design) and is_told(plan, cure)
+    is_a_cure(plan, cure.setting, cure.design) and is_told(plan, cure)
   }
 
-  claim every slider: Slider {
+  claim every setting: Setting {
     every other: Design {
-      if is_a_cure(plan, slider, other) {
+      if is_a_cure(plan, setting, other) {
         result is some(cure)
-          and is_no_worse(cure, slider, plan.setting(slider), other.setting(slider))
+          and is_no_worse(cure, setting, plan.value_of(setting), other.value_of(setting))
       }
     }
   }
 
   for millimeters in 1..=farthest_mm {
-    invariant every slider in lengths { needs_at_least(plan, slider, millimeters) }
+    invariant every setting in lengths { needs_at_least(plan, setting, millimeters) }
 
-    for tried, slider in lengths {
+    for tried, setting in lengths {
       invariant every earlier in lengths[..tried] { needs_at_least(plan, earlier, millimeters + 1) }
 
-      from = plan.setting(slider)
-      if try_length(plan, slider, from - millimeters) is some(shorter) { return shorter }
-      if try_length(plan, slider, from + millimeters) is some(longer) { return longer }
+      from = plan.value_of(setting)
+      if try_length(plan, setting, from - millimeters) is some(shorter) { return shorter }
+      if try_length(plan, setting, from + millimeters) is some(longer) { return longer }
     }
   }
 
   none
 }
 
-fn try_length(plan: Design, slider: Slider, to: Int) -> Cure? {
-  proved require is_a_length(slider) and to != plan.setting(slider)
+fn try_length(plan: Design, setting: Setting, to: Int) -> Cure? {
+  proved require is_a_length(setting) and to != plan.value_of(setting)
   claim if result is some(cure) {
-    is_a_cure(plan, slider, cure.design)
+    is_a_cure(plan, setting, cure.design)
       and is_told(plan, cure)
-      and cure.slider == slider
+      and cure.setting == setting
       and cure.to == to
   }
 
   claim every other: Design {
-    if is_a_cure(plan, slider, other) and other.setting(slider) == to { result is not none }
+    if is_a_cure(plan, setting, other) and other.value_of(setting) == to { result is not none }
   }
 
   var changed = plan
-  match slider {
+  match setting {
     :bar(bar) => changed.bars[Int(bar)] = try Length.of(to)
-    :knob(knob) => changed.bands = try plan.bands.turned(knob, to)
+    :band(band_setting) => changed.bands = try plan.bands.with_value(band_setting, to)
   }
 
   prove every other: Design {
-    if is_a_cure(plan, slider, other) and other.setting(slider) == to { identical(other, changed) }
+    if is_a_cure(plan, setting, other) and other.value_of(setting) == to {
+      identical(other, changed)
+    }
   }
 
   jaws = assemble(changed) catch _ { return none }
   if not (jaws.shuts() and snap.release(jaws, jaws.back).shuts) { return none }
-  Cure { slider, from: plan.setting(slider), to, design: changed }
+  Cure { setting, from: plan.value_of(setting), to, design: changed }
 }
 
 // Just this one length differs, the new design is accepted, and a full pull shuts it.
-spec fn is_a_cure(before: Design, slider: Slider, after: Design) -> Bool {
-  is_a_length(slider)
+spec fn is_a_cure(before: Design, setting: Setting, after: Design) -> Bool {
+  is_a_length(setting)
     and (every bar: Bar {
-      (after.bars[Int(bar)] != before.bars[Int(bar)]) == (slider == :bar(bar))
+      (after.bars[Int(bar)] != before.bars[Int(bar)]) == (setting == :bar(bar))
     })
-    and (every knob: Knob {
-      (after.bands.get(knob) != before.bands.get(knob)) == (slider == :knob(knob))
+    and (every band_setting: BandSetting {
+      (after.bands.get(band_setting) != before.bands.get(band_setting))
+        == (setting == :band(band_setting))
     })
     and identical(after.pivots, before.pivots)
     and after.upper_bend == before.upper_bend
@@ -108,8 +111,8 @@ spec fn is_a_cure(before: Design, slider: Slider, after: Design) -> Bool {
     and shuts(after)
 }
 
-spec fn is_a_length(slider: Slider) -> Bool {
-  slider is not :knob(:sling_strength | :return_strength)
+spec fn is_a_length(setting: Setting) -> Bool {
+  setting is not :band(:sling_strength | :return_strength)
 }
 
 spec fn shuts(plan: Design) -> Bool {
@@ -119,28 +122,28 @@ spec fn shuts(plan: Design) -> Bool {
 
 // The numbers for the caption are the length before and after.
 spec fn is_told(plan: Design, cure: Cure) -> Bool {
-  cure.from == plan.setting(cure.slider) and cure.to == cure.design.setting(cure.slider)
+  cure.from == plan.value_of(cure.setting) and cure.to == cure.design.value_of(cure.setting)
 }
 
 // Fewer millimeters come first, then the earlier slider, and then the shorter length.
-spec fn is_no_worse(cure: Cure, slider: Slider, from: Int, to: Int) -> Bool {
+spec fn is_no_worse(cure: Cure, setting: Setting, from: Int, to: Int) -> Bool {
   (mine, theirs) = ((cure.to - cure.from).abs(), (to - from).abs())
   mine < theirs
-    or (mine == theirs and position(cure.slider) < position(slider))
-    or (mine == theirs and cure.slider == slider and cure.to <= to)
+    or (mine == theirs and position(cure.setting) < position(setting))
+    or (mine == theirs and cure.setting == setting and cure.to <= to)
 }
 
-spec fn position(slider: Slider) -> Int {
-  match slider {
+spec fn position(setting: Setting) -> Int {
+  match setting {
     :bar(bar) => Int(bar)
-    :knob(knob) => Bar.all.size + Int(knob)
+    :band(band_setting) => Bar.all.size + Int(band_setting)
   }
 }
 
-spec fn needs_at_least(plan: Design, slider: Slider, millimeters: Int) -> Bool {
+spec fn needs_at_least(plan: Design, setting: Setting, millimeters: Int) -> Bool {
   every other: Design {
-    if is_a_cure(plan, slider, other) {
-      (other.setting(slider) - plan.setting(slider)).abs() >= millimeters
+    if is_a_cure(plan, setting, other) {
+      (other.value_of(setting) - plan.value_of(setting)).abs() >= millimeters
     }
   }
 }

@@ -46,7 +46,7 @@ test "a sling that's too long is shortened just enough" {
   )
 
   cured = Design { ..plan, bands: Tuning { ..plan.bands, sling_length: to } }
-  expect find_cure(plan) == Cure { slider: :knob(:sling_length), from, to, design: cured }
+  expect find_cure(plan) == Cure { setting: :band(:sling_length), from, to, design: cured }
 }
 
 test "in a tie, the slider that comes first is taken" {

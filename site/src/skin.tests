@@ -1,6 +1,6 @@
 import test_tabs { BrowserTab, css, open_tab, wait }
 import ./acting { open_design, set_slider }
-import ./design { Design, Knob, Tuning }
+import ./design { BandSetting, Design, Tuning }
 import ./geometry { distance, distance_to_segment, polar }
 import ./linkage
 import ./reading { attribute_of, ends_of, read_point }
@@ -102,12 +102,12 @@ test "the skin covers the strongest bands, whether they're slack or taut" {
 }
 
 test "a band is drawn thicker for each step of its strength" {
-  knob = each(Knob.sling_strength, Knob.return_strength)
+  setting = each(BandSetting.sling_strength, BandSetting.return_strength)
   tab = open_tab("/")
   var thinner = 0.0
-  for strength in knob.least..=knob.most by knob.step {
-    set_slider(tab, knob.label, strength)
-    drawn = half_width(tab, "[data-band={knob.band.name}]")
+  for strength in setting.least..=setting.most by setting.step {
+    set_slider(tab, setting.label, strength)
+    drawn = half_width(tab, "[data-band={setting.band.name}]")
     expect drawn > thinner
     thinner = drawn
   }

@@ -4,10 +4,10 @@ import ./design { Band, Bar }
 import ./display
 import ./exhibit
 import ./hand
-import ./lengths
 import ./pins { Pins }
 import ./pose { tank_height, tank_width }
 import ./ring { Ring }
+import ./setting_list
 import ./skeleton
 import ./skin { Skin }
 import ./sponge { Sponge }
@@ -44,14 +44,14 @@ pub view Tank() {
           band={band}
           tuning={exhibit.pictured_jaws.design.bands}
           now={exhibit.now}
-          is_lit={lengths.lit_bands.has(band)}
+          is_lit={setting_list.lit_bands.has(band)}
         />
       }
       for bar in Bar.all {
         <skeleton.Cartilage
           bar={bar}
           now={exhibit.now}
-          is_lit={lengths.lit_bars.has(bar)}
+          is_lit={setting_list.lit_bars.has(bar)}
           is_refused={bench.refusal?.bar() == bar}
         />
       }

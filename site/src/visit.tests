@@ -2,7 +2,7 @@
 import random
 import test_tabs { BrowserTab, open_tab, wait }
 import ./acting { grab, move_to, set_slider }
-import ./design { Bar, Design, Knob, Pin, Pivot, goblin }
+import ./design { BandSetting, Bar, Design, Pin, Pivot, goblin }
 import ./edits { Edit }
 import ./geometry { Point, distance }
 import ./linkage { Linkage, assemble }
@@ -16,7 +16,7 @@ type Ending = lift | escape | undo
 
 type Step =
   | slide(Bar, more: Int)
-  | tune(Knob, value: Int)
+  | tune(BandSetting, value: Int)
   | nudge(Pin, Arrow)
   | drag(Pivot, by: [Point; 2], Ending)
   | choose(Species)
@@ -77,10 +77,10 @@ fn take_step(tab: BrowserTab, edit model: Model, step: Step) {
       set_slider(tab, bar.label, length)
       model.make(:resize(bar, length))
     }
-    :tune(knob, value) => {
-      if value == shark.design.bands.get(knob) { return }
-      set_slider(tab, knob.label, value)
-      bands = shark.design.bands.turned(knob, value) else panic("the slider can't give that")
+    :tune(setting, value) => {
+      if value == shark.design.bands.get(setting) { return }
+      set_slider(tab, setting.label, value)
+      bands = shark.design.bands.with_value(setting, value) else panic("the slider can't give that")
       model.marked = []
       model.keep(Design { ..shark.design, bands })
     }
@@ -161,9 +161,9 @@ fn random_steps(seed: u64, count: Int, has_drags: Bool) -> List<Step> {
       9 => steps.push(:snap)
       10..=12 => {
         // Tuning is the likeliest way to get jaws that never shut, so a rescue is tried next.
-        knob = Knob.all[dice.below(4)]
-        places = (knob.most - knob.least) / knob.step + 1
-        steps.push(:tune(knob, knob.least + knob.step * dice.below(places)))
+        setting = BandSetting.all[dice.below(4)]
+        places = (setting.most - setting.least) / setting.step + 1
+        steps.push(:tune(setting, setting.least + setting.step * dice.below(places)))
         steps.push(:make_it_shut)
       }
       else => {

@@ -11,13 +11,13 @@ fn place_of(handle: EventHandle) -> Point {
   Point { x: finger.client_x, y: finger.client_y }
 }
 
-// `on.cancel` is given the setting from before a touch that the browser has taken over.
-pub view Range(setting: Int, on.slide: Int, on.leave, on.cancel: Int, ...input) {
+// `on.cancel` is given the value from before a touch that the browser has taken over.
+pub view Slider(current: Int, on.slide: Int, on.leave, on.cancel: Int, ...input) {
   var finger = Finger.off
-  var before = setting
-  live shown: Int = if @finger is :undecided(_, some(wanted)) { wanted } else { setting }
+  var before = current
+  live shown: Int = if @finger is :undecided(_, some(wanted)) { wanted } else { current }
 
-  fn land(place: Point) { (@finger, @before) = (:undecided(place, none), setting) }
+  fn land(place: Point) { (@finger, @before) = (:undecided(place, none), current) }
 
   fn hear(value: Int) {
     match @finger {

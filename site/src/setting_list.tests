@@ -75,8 +75,8 @@ test "the bands' sliders follow the bars', with their ranges, steps and usual va
   expect tab.texts(css("aside label > span:first-child"))[6..]
     == ["Lower jaw", "Sling length", "Sling strength", "Return length", "Return strength"]
   expect tab.texts(css(".tuning")) == ["313 mm", "2300 N/m", "200 mm", "80 N/m"]
-  scales = Knob.all.map(knob => {
-    ["min", "max", "step"].map(name => tab.attribute(slider(knob.label), name) else "").join(" ")
+  scales = BandSetting.all.map(setting => {
+    ["min", "max", "step"].map(name => tab.attribute(slider(setting.label), name) else "").join(" ")
   })
 
   expect scales == ["100 500 1", "500 6000 100", "100 500 1", "0 1000 20"]

@@ -51,7 +51,8 @@ test "no swipe that scrolls from any slider changes anything on the page, even f
   wait(2s)
   before = tab.screen()
 
-  labels = design.Bar.all.map(bar => bar.label) + design.Knob.all.map(knob => knob.label)
+  labels =
+    design.Bar.all.map(bar => bar.label) + design.BandSetting.all.map(setting => setting.label)
   for label in labels + ["Skin"] {
     track = slider(label)
     tab.scroll_by(css("#tank"), 0.0, tab.bounding_box(track).y - 380.0)
