@@ -1,8 +1,10 @@
 import test_tabs { becomes_true, css, open_tab, wait }
-import ./acting { open_design, set_slider }
+import ./acting { grab, open_design, set_slider }
 import ./design
 import ./geometry { Point }
-import ./reading { drawn_design, drawn_lengths, ends_of, flaws, goblin_lengths, slider }
+import ./reading {
+  caption, drawn_design, drawn_lengths, ends_of, figures, flaws, goblin_lengths, slider,
+}
 import ./samples { with_bands, with_pivot }
 
 with test_tabs
@@ -12,6 +14,29 @@ test "the page opens on the goblin shark's bars, bands and skin" {
   expect drawn_lengths(tab) == goblin_lengths
   expect ends_of(tab, :swing_arm)[0] == Point { x: 560.0, y: 190.0 }
   expect tab.count(css(".band")) == 2 and tab.count(css(".skin")) == 1
+}
+
+test "the example in README.md runs as it's shown" {
+  invitation = "Pull the green ring to bite. Drag any pivot or joint to rebuild the jaws."
+  tab = open_tab("/")
+  expect caption(tab) == invitation and figures(tab)[0] == "269 mm"
+
+  tab.click("Snap")
+  wait(1s)
+  expect caption(tab) == "Snap!"
+  wait(3s)
+  expect caption(tab) == "Caught it! That’s 1 of the 6 dares. Pick another."
+
+  grab(tab, 560.0, 190.0)
+  tab.pointer_up()
+  expect tab.texts(css(".hovered text")) == ["Ear pivot"]
+  tab.press("down")
+  expect caption(tab) == invitation and figures(tab)[0] == "273 mm"
+  expect tab.texts(css(".amount + dd"))[0] == "+4 vs. goblin"
+
+  tab.click("Undo")
+  expect drawn_design(tab) == design.goblin and figures(tab)[0] == "269 mm"
+  expect tab.texts(css(".amount + dd"))[0] == "on a full pull"
 }
 
 test "each band runs from its peg to the hinge, and the sling goes slack in a bite" {
@@ -76,7 +101,7 @@ test "after a snap that's cut short, the jaws ease to rest, whether that's back 
   at_rest = reading.hinge_of(tab)
   tab.click("Real time")
   tab.click("Snap")
-  expect becomes_true(5s, () => reading.caption(tab).starts_with("Missed"))
+  expect becomes_true(5s, () => caption(tab).starts_with("Missed"))
   expect reading.hinge_of(tab) != at_rest
   expect (reading.hinge_of(tab).x < at_rest.x) == rests_forward
   wait(2s)
